@@ -1,0 +1,68 @@
+// The phone's text field, and what each action does to it.
+import unicode
+
+// One character as a person sees it, so that a backspace removes a whole accented letter or emoji.
+pub type Glyph = Text
+
+pub fn glyphs_of(text: Str) -> List<Glyph> {
+  var glyphs = List<Glyph>()
+  for glyph in unicode.graphemes(text) { glyphs.push(glyph) }
+  glyphs
+}
+
+pub type Action =
+  | key(Glyph)
+  | backspace
+  | cursor(position: Size)
+  | autocorrect(replaced: Size, word: List<Glyph>)  // replaces the glyphs just before the cursor
+  | hold                                            // the typist stops, and looks at a draft
+  | send
+  | receive(List<Glyph>)
+  | end
+
+// The text on each side of the cursor.
+pub data Field { before: List<Glyph> = [], after: List<Glyph> = [] }
+
+pub fn Field.glyphs(self) -> List<Glyph> { @before + @after }
+
+pub fn Field.text(self) -> Text { @glyphs().join("") }
+
+pub fn Field.apply(edit self, action: Action) {
+  claim @before == before_cursor(old @before, old @after, action)
+  claim @after == after_cursor(old @before, old @after, action)
+
+  match action {
+    :key(glyph) => @before.push(glyph)
+    :backspace => @before.truncate(@before.size - 1)
+    :cursor(position) => {
+      @before.append(@after.take())
+      @after = @before.split_off(position)
+    }
+    :autocorrect(replaced, word) => {
+      @before.truncate(@before.size - replaced)
+      @before.extend(word)
+    }
+    :send => self = Field {}
+    :hold | :receive(_) | :end => {}
+  }
+}
+
+// These two say what an action means, for the claims about replaying.
+pub spec fn before_cursor(before: [Glyph], after: [Glyph], action: Action) -> [Glyph] {
+  match action {
+    :key(glyph) => before + [glyph]
+    :backspace => before[..max(before.size - 1, 0)]
+    :cursor(position) => (before + after)[..min(position, before.size + after.size)]
+    :autocorrect(replaced, word) => before[..max(before.size - replaced, 0)] + word
+    :send => []
+    :hold | :receive(_) | :end => before
+  }
+}
+
+pub spec fn after_cursor(before: [Glyph], after: [Glyph], action: Action) -> [Glyph] {
+  match action {
+    :cursor(position) => (before + after)[min(position, before.size + after.size)..]
+    :send => []
+    else => after
+  }
+}

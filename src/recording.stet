@@ -1,0 +1,126 @@
+// A list of strokes, kept beside the field that they lead to. All typing goes through a Recording,
+// so what's proved here about the field is also true of a replay of the strokes.
+import ./field { Action, Field, Glyph, after_cursor, before_cursor }
+
+// Why the typist, or the phone, did something.
+pub type Reason = script | slip | autocorrect | repair
+
+pub data Stroke { action: Action, reason: Reason }
+
+// What someone sees who replays strokes: the field, each draft held, and each message sent.
+pub spec data Replay {
+  before: List<Glyph>,
+  after: List<Glyph>,
+  drafts: List<List<Glyph>>,
+  sent: List<List<Glyph>>,
+}
+
+pub spec fn replay(start: Field, strokes: [Stroke]) -> Replay {
+  if strokes.size == 0 {
+    return Replay { before: start.before, after: start.after, drafts: [], sent: [] }
+  }
+
+  seen = replay(start, strokes[..strokes.size - 1])
+  action = strokes[strokes.size - 1].action
+  Replay {
+    before: before_cursor(seen.before, seen.after, action),
+    after: after_cursor(seen.before, seen.after, action),
+    drafts: if action is :hold { seen.drafts + [seen.before + seen.after] } else { seen.drafts },
+    sent: if action is :send { seen.sent + [seen.before + seen.after] } else { seen.sent },
+  }
+}
+
+pub type Recording {
+  pub readonly start: Field,
+  pub readonly strokes: List<Stroke> = [],
+  pub readonly field: Field,
+}
+  claim @field.before == replay(@start, @strokes).before
+  claim @field.after == replay(@start, @strokes).after
+
+pub spec fn Recording.drafts(self) -> [List<Glyph>] { replay(@start, @strokes).drafts }
+
+pub spec fn Recording.sent(self) -> [List<Glyph>] { replay(@start, @strokes).sent }
+
+// No draft was held and nothing was sent between `earlier` and now.
+pub spec fn Recording.only_edited_since(self, earlier: Recording) -> Bool {
+  @start == earlier.start and @drafts() == earlier.drafts() and @sent() == earlier.sent()
+}
+
+pub fn Recording.new(start: Field) -> Recording {
+  claim result.start == start and result.field == start
+  claim result.drafts().size == 0 and result.sent().size == 0
+
+  Recording { start, field: start }
+}
+
+pub fn Recording.add(edit self, action: Action, reason: Reason) {
+  spec shown = old @field.before + old @field.after
+  claim @start == old @start
+  claim @strokes == old @strokes + [Stroke { action, reason }]
+  claim @field.before == before_cursor(old @field.before, old @field.after, action)
+  claim @field.after == after_cursor(old @field.before, old @field.after, action)
+  claim @drafts()
+    == if action is :hold { (old self).drafts() + [shown] } else { (old self).drafts() }
+  claim @sent() == if action is :send { (old self).sent() + [shown] } else { (old self).sent() }
+
+  @field.apply(action)
+  @strokes.push(Stroke { action, reason })
+}
+
+pub fn Recording.type_out(edit self, glyphs: [Glyph], reason: Reason) {
+  claim @field.before == old @field.before + glyphs
+  claim @field.after == old @field.after and @only_edited_since(old self)
+
+  for at, glyph in glyphs {
+    invariant @field.before == old @field.before + glyphs[..at]
+    invariant @field.after == old @field.after and @only_edited_since(old self)
+
+    @add(:key(glyph), reason)
+  }
+}
+
+// Backspaces until what's before the cursor is the beginning of `wanted`, and no further.
+pub fn Recording.erase_toward(edit self, wanted: [Glyph], reason: Reason) {
+  claim @field.before.size <= wanted.size and @field.before == wanted[..@field.before.size]
+  claim @field.after == old @field.after and @only_edited_since(old self)
+
+  kept = wanted.common_prefix(@field.before).size
+  while @field.before.size > kept {
+    invariant kept <= @field.before.size and @field.before[..kept] == wanted[..kept]
+    invariant @field.after == old @field.after and @only_edited_since(old self)
+
+    @add(:backspace, reason)
+  }
+}
+
+// Backspaces and retypes until `wanted` is before the cursor.
+pub fn Recording.repair(edit self, wanted: [Glyph]) {
+  claim @field.before == wanted
+  claim @field.after == old @field.after and @only_edited_since(old self)
+
+  @erase_toward(wanted, :repair)
+  @type_out(wanted[@field.before.size..], :repair)
+}
+
+// A thumb sliding on the space bar covers any distance in about the same time.
+const glide_steps = 6
+
+pub fn Recording.glide_to(edit self, position: Size) {
+  require position <= @field.before.size + @field.after.size
+  claim @field.before == (old @field.before + old @field.after)[..position]
+  claim @field.after == (old @field.before + old @field.after)[position..]
+  claim @only_edited_since(old self)
+
+  for steps_left in reverse 1..glide_steps + 1 {
+    invariant @field.before + @field.after == old @field.before + old @field.after
+    invariant @only_edited_since(old self)
+    invariant if steps_left == 1 { @field.before.size == position }
+
+    distance = position - @field.before.size
+
+    // Each step covers half of what's left, so the cursor slows as it arrives.
+    next = if steps_left == 1 { position } else { position - distance / 2 }
+    if distance != 0 { @add(:cursor(next), :script) }
+  }
+}

@@ -1,0 +1,165 @@
+// The scene that the filmmaker writes, and its parser.
+import ./field { Action, Glyph, glyphs_of }
+import ./frames { Frame, Rate }
+import ./keyboard { Layout }
+import ./mood { Mood }
+
+pub data Draft { glyphs: List<Glyph>, mood: Mood }
+
+pub type Cue = send | receive(List<Glyph>) | end
+
+pub fn Cue.action(self) -> Action {
+  match self {
+    :send => :send
+    :receive(message) => :receive(message)
+    :end => :end
+  }
+}
+
+// Some drafts, and the cue that they lead up to. `mood` and `line` are the cue's.
+pub data Passage { drafts: List<Draft>, cue: Cue, frame: Frame, mood: Mood, line: Int }
+
+pub data Scene {
+  contact: Text = "Messages",
+  clock: Text = "23:41",
+  rate: Rate = Rate.standard(),
+  layout: Layout,
+  words: List<Text> = [],
+  passages: List<Passage> = [],
+}
+
+pub data ScriptError { line: Int, message: Text }
+
+type Parser {
+  scene: Scene,
+  line: Int = 0,
+  mood: Mood = :nervous,
+  settings_seen: Set<Text> = Set(),
+  drafts: List<Draft> = [],  // those since the last cue
+  last_draft_line: Int = 0,
+  has_text: Bool = false,  // whether the field will have something to send
+}
+
+pub fn parse(text: Str) -> Scene {
+  layout = Layout.parse("qwerty") catch _ { panic("qwerty is a named layout") }
+  var parser = Parser { scene: Scene { layout } }
+  for line in text.trim_prefix("\u{feff}").lines() {
+    parser.line += 1
+    parser.read_line(line.trim())
+  }
+
+  parser.finish()
+}
+
+fn Parser.error(self, message: Str) -> ScriptError { ScriptError { line: @line, message } }
+
+fn Parser.read_line(edit self, line: Str) {
+  if line.is_empty() or line.starts_with("#") { return }
+  if @scene.passages.last()?.cue == :end { fail @error("nothing can follow the end") }
+
+  (head, rest) = line.cut(':')
+  value = rest?.trim()
+  if value?.char_list().any(is_unprintable) == true {
+    fail @error("a tab or another control character can't be shown on the phone")
+  }
+
+  match (head.words().list(), value) {
+    (["draft"], some(text)) => @add_draft(text)
+    (["send", frame], none) => @add_cue(:send, frame)
+    (["receive", frame], some(text)) => @add_cue(:receive(glyphs_of(text)), frame)
+    (["end", frame], none) => @add_cue(:end, frame)
+    (["send" | "receive" | "end", ..], _) => {
+      fail @error("a cue is written as `send 240`, `receive 240: text` or `end 240`")
+    }
+    (["mood"], some(name)) => @set_mood(name)
+    (["words"], some(words)) => @add_words(words)
+    ([name], some(text)) => @set(name, text)
+    else => fail @error("expected a draft, a cue or a setting, such as `draft: I'm sorry`")
+  }
+}
+
+// SVG can't hold the last two.
+fn is_unprintable(char: Char) -> Bool {
+  char.is_unsafe_to_print() or char is '\u{fffe}' | '\u{ffff}'
+}
+
+fn Parser.add_draft(edit self, text: Str) {
+  @drafts.push(Draft { glyphs: glyphs_of(text), mood: @mood })
+  @last_draft_line = @line
+  @has_text = not text.is_empty()
+}
+
+fn Parser.add_cue(edit self, take cue: Cue, digits: Str) {
+  frame = digits.parse_digits(10).map(number => Frame.of(number)) else none
+  some(cued) = frame else fail @error("a frame is a whole number from 0 to 999999999")
+  if @scene.passages.last() is some(previous) and cued <= previous.frame {
+    fail @error("frame {cued} isn't after frame {previous.frame}, cued on line {previous.line}")
+  }
+
+  if cue is :receive(message) and message.is_empty() { fail @error("the message is empty") }
+  if cue is :send {
+    if not @has_text {
+      fail @error("there's nothing to send: write a draft with some text first")
+    }
+
+    @has_text = false
+  }
+
+  @scene.passages.push(Passage {
+    drafts: @drafts.take(),
+    cue,
+    frame: cued,
+    mood: @mood,
+    line: @line,
+  })
+}
+
+fn Parser.set_mood(edit self, name: Str) {
+  @mood = Mood.from_name(name)
+    else fail @error("the moods are {Mood.all.map(mood => "{mood.name}").join(", ")}")
+}
+
+fn Parser.add_words(edit self, words: Str) {
+  for word in words.replace(",", " ").words() { @scene.words.push(word) }
+}
+
+fn Parser.set(edit self, name: Str, value: Str) {
+  match name {
+    "contact" => @scene.contact = value
+    "clock" => @scene.clock = value
+    "fps" => {
+      @scene.rate =
+        Rate.parse(value) else fail @error("fps is a number from 1 to 1000, such as 24 or 29.97")
+    }
+    "layout" => {
+      @scene.layout = Layout.parse(value) catch e { fail @error(layout_problem(e)) }
+    }
+    else => fail @error("the settings are contact, clock, fps, layout, mood and words")
+  }
+
+  if @settings_seen.has(name) { fail @error("{name} is already set") }
+  @settings_seen.add(name)
+}
+
+fn layout_problem(error: keyboard.LayoutError) -> Text {
+  match error {
+    :repeated(glyph) => "the layout has {glyph} twice"
+    :unknown => {
+      names = keyboard.Named.all.map(named => "{named.name}").join(", ")
+      "a layout is {names}, or rows of keys with spaces between them"
+    }
+  }
+}
+
+fn Parser.finish(take self) -> Scene {
+  if not @drafts.is_empty() {
+    message = "this draft needs a cue after it, such as `send 240` or `end 240`"
+    fail ScriptError { line: @last_draft_line, message }
+  }
+
+  if @scene.passages.is_empty() {
+    fail ScriptError { line: max(@line, 1), message: "the scene has no drafts or cues" }
+  }
+
+  @scene
+}

@@ -1,0 +1,52 @@
+fn problem(text: Str) -> Text {
+  _ = parse(text) catch e { return "{e.line}: {e.message}" }
+  "no problem"
+}
+
+test "drafts are grouped with the cue that follows them" {
+  scene = parse("receive 0: Well?\ndraft: No\nmood: sad\ndraft:\ndraft: Sorry: #1\nsend 90\nend 99")
+  [received, sent, ended] = scene.passages else panic("expected three passages")
+  expect received.cue == :receive(glyphs_of("Well?")) and received.drafts.is_empty()
+  expect sent.drafts.map(draft => draft.glyphs.join("")) == ["No", "", "Sorry: #1"]
+  expect sent.drafts.map(draft => draft.mood) == [:nervous, :sad, :sad]
+  expect (sent.cue, sent.frame, sent.line) == (:send, 90, 6)
+  expect ended.cue == :end
+}
+
+test "settings, comments and Windows text files" {
+  scene = parse(
+    "\u{feff}# A note\r\n\r\ncontact: Mum\r\nfps: 25\r\nlayout: azerty\r\n"
+      + "words: duck, sorry\r\nwords: worry\r\nend 1\r\n"
+  )
+  expect scene.contact == "Mum" and scene.rate == Rate.parse("25")
+  expect scene.layout.keys[0].glyph == "a"
+  expect scene.words == ["duck", "sorry", "worry"]
+}
+
+test "a draft can be sent after a message has interrupted it" {
+  expect problem("draft: a\nreceive 50: b\nsend 90") == "no problem"
+}
+
+test "a mistake in the scene is reported with its line" {
+  expect problem("") == "1: the scene has no drafts or cues"
+  expect problem("draft: a\n# b").starts_with("1: this draft needs a cue")
+  expect problem("draft: a\nsend 9\nsend 20").starts_with("3: there's nothing to send")
+  expect problem("draft: a\ndraft:\nsend 20").starts_with("3: there's nothing to send")
+  expect problem("receive 9: a\nend 9") == "2: frame 9 isn't after frame 9, cued on line 1"
+  expect problem("end 9\ndraft: a") == "2: nothing can follow the end"
+  expect problem("receive 9:") == "1: the message is empty"
+  expect problem("end " + each("-1", "1.5", "1000000000", "9".repeat(30)))
+    .starts_with("1: a frame is")
+  expect problem(each("send", "send: 9", "receive 9", "end 9: a"))
+    .starts_with("1: a cue is written")
+  expect problem("I'm sorry").starts_with("1: expected a draft")
+  expect problem("draft: a\tb").starts_with("1: a tab or another")
+  expect problem("mood: happy") == "1: the moods are calm, nervous, sad, angry, tipsy"
+  expect problem("fps: 0").starts_with("1: fps is a number")
+  expect problem("fps: 24\nfps: 25") == "2: fps is already set"
+  expect problem("layout: colemak").starts_with("1: a layout is qwerty, qwertz")
+  expect problem("layout: ab ca") == "1: the layout has a twice"
+  expect problem("darft: a").starts_with("1: the settings are")
+}
+
+test "any text is read or refused" (lines: List<Text>) { _ = problem(lines.join("\n")) }

@@ -10,6 +10,13 @@ pub fn glyphs_of(text: Str) -> List<Glyph> {
   glyphs
 }
 
+// Whether a glyph can be part of a word. A wide character is taken to be a word by itself.
+pub fn is_wordlike(glyph: Str) -> Bool {
+  (char, _) = glyph.bytes.decode_char(0) else return false
+  is_narrow = unicode.char_width(char) < 2
+  is_narrow and (unicode.is_letter(char) or char is '0'..='9' | '\'' | '’')
+}
+
 pub type Action =
   | key(Glyph)
   | backspace

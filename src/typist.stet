@@ -1,0 +1,77 @@
+// Works through a passage's drafts, key by key.
+import ./field { Field, Glyph }
+import ./recording { Recording }
+import ./revision
+import ./scene { Draft, Passage }
+
+// The ways to play a passage, from the one that's best to watch to the one that's quickest.
+pub table Manner | is_direct: Bool {
+  flawless       | false
+  direct         | true
+}
+
+// A direct typist moves the cursor whenever that's quicker than retyping, whatever the mood.
+const direct_patience = 2
+
+// What's in the field when the passage's cue comes.
+pub spec fn last_draft(start: Field, passage: Passage) -> [Glyph] {
+  count = passage.drafts.size
+  if count == 0 { start.before + start.after } else { passage.drafts[count - 1].glyphs }
+}
+
+// Replaying the recording shows the passage's drafts and no others. If the cue is to send, it sends
+// the last draft, and otherwise it leaves that in the field.
+pub spec fn follows_script(recording: Recording, passage: Passage) -> Bool {
+  message = last_draft(recording.start, passage)
+  left = recording.field.before + recording.field.after
+  recording.drafts() == passage.drafts.map(draft => draft.glyphs)
+    and if passage.cue is :send {
+      recording.sent() == [message] and left.size == 0
+    } else {
+      recording.sent().size == 0 and left == message
+    }
+}
+
+pub fn play(start: Field, passage: Passage, manner: Manner) -> Recording {
+  claim result.start == start and follows_script(result, passage)
+  claim result.strokes.last()?.action == passage.cue.action()
+
+  var recording = Recording(start)
+  for at, draft in passage.drafts {
+    invariant recording.start == start and recording.sent().size == 0
+    invariant recording.drafts() == passage.drafts[..at].map(done => done.glyphs)
+    invariant recording.field.before + recording.field.after
+      == if at == 0 { start.before + start.after } else { passage.drafts[at - 1].glyphs }
+
+    revise(edit recording, draft, manner)
+    recording.add(:hold, :script)
+  }
+
+  recording.add(passage.cue.action(), :script)
+  recording
+}
+
+fn revise(edit recording: Recording, draft: Draft, manner: Manner) {
+  claim recording.field.before + recording.field.after == draft.glyphs
+  claim recording.only_edited_since(old recording)
+
+  patience = if manner.is_direct { direct_patience } else { draft.mood.patience }
+  for step in revision.plan(recording.field, draft.glyphs, patience) {
+    invariant recording.only_edited_since(old recording)
+
+    rewrite(edit recording, step.spared, draft.glyphs[..step.finished])
+  }
+
+  // The plan is only advice. This makes the draft exact whatever it said, so it needs no proof.
+  if recording.field.glyphs() != draft.glyphs { rewrite(edit recording, 0, draft.glyphs) }
+}
+
+// Replaces all but the last `spared` glyphs with `wanted`.
+fn rewrite(edit recording: Recording, spared: Size, wanted: [Glyph]) {
+  claim recording.field.before == wanted and recording.field.after.size == spared
+  claim recording.only_edited_since(old recording)
+
+  recording.glide_to(recording.field.before.size + recording.field.after.size - spared)
+  recording.erase_toward(wanted, :script)
+  recording.type_out(wanted[recording.field.before.size..], :script)
+}

@@ -1,0 +1,51 @@
+import ./mood { Mood }
+import ./scene
+
+fn takes_of(script: Str, seed: Int = 1) -> List<Take> { perform(scene.parse(script), seed) }
+
+// The frame that the command suggests when the script's last cue is too early.
+fn earliest_frame(script: Str, seed: Int = 1) -> Int {
+  _ = takes_of(script, seed) catch TooLate(late) { return late.earliest }
+  panic("the typist made it")
+}
+
+fn Take.duration(self) -> Int { @frames[@frames.size - 1] - @frames[0] }
+
+const regret = "draft: You never told me that it mattered\ndraft: I never told me that it mattered"
+
+test "the earliest frame can be made, and the one before it can't" (mood: Mood, seed: Int) {
+  script = "fps: {each("1", "24", "59.94")}\nreceive 0: Well?\nmood: {mood.name}\n{regret}\nsend"
+  earliest = earliest_frame("{script} 1")
+  expect takes_of("{script} {earliest}", seed)[1].frames.last() == earliest
+  expect earliest_frame("{script} {earliest - 1}", seed) == earliest
+}
+
+test "top speed is two frames a key for a nervous typist at 24 fps" {
+  // 6 frames to begin, 2 for the second key, 1 to stop and 4 to reach the button, from frame -1.
+  expect earliest_frame("draft: hi\nsend 0") == 12
+}
+
+test "a stubborn typist moves the cursor when there's no time to retype" {
+  script = "mood: tipsy\n{regret}\nsend"
+  expect takes_of("{script} {earliest_frame("{script} 1")}")[0].manner == :direct
+  expect takes_of("{script} 5000")[0].manner != :direct
+}
+
+test "a mood lasts until the next one, and sets the pace" {
+  angry = takes_of("mood: angry\n{regret}\nsend 9000")[0]
+  sad = takes_of("mood: sad\n{regret}\nsend 9000")[0]
+  turning = takes_of("mood: angry\n{regret}\nmood: sad\nsend 9000")[0]
+  expect angry.duration() < turning.duration() < sad.duration()
+}
+
+test "a draft outlasts an interruption" {
+  takes = takes_of("draft: wait\nreceive 100: Bye\nsend 200")
+  expect takes[1].recording.start.text() == "wait" and takes[1].frames == [200]
+}
+
+test "a seed repeats its take, and moving one cue leaves earlier messages alone" {
+  first = takes_of("{regret}\nsend 400\ndraft: ok\nsend 500", 7)
+  second = takes_of("{regret}\nsend 400\ndraft: ok\nsend 600", 7)
+  expect first[0].frames == second[0].frames
+  expect first[0].frames != takes_of("{regret}\nsend 400", 8)[0].frames
+}

@@ -1,0 +1,40 @@
+// The keystroke log, as CSV.
+import csv
+import ./field { Action, Field }
+import ./frames { Rate }
+import ./performance { Take }
+
+data Cells { event: Text, text: Text = "", number: Text = "" }
+
+// `field` is as it was before the action.
+fn cells_for(action: Action, field: Field) -> Cells {
+  match action {
+    :key(" ") => Cells { event: "space" }  // A phone gives it a sound of its own.
+    :key(glyph) => Cells { event: "key", text: glyph }
+    :backspace => Cells { event: "backspace" }
+    :cursor(position) => Cells { event: "cursor", number: "{position}" }
+    :autocorrect(replaced, word) => {
+      Cells { event: "autocorrect", text: word.join(""), number: "{replaced}" }
+    }
+    :hold => Cells { event: "draft", text: field.text() }
+    :send => Cells { event: "send", text: field.text() }
+    :receive(message) => Cells { event: "receive", text: message.join("") }
+    :end => Cells { event: "end" }
+  }
+}
+
+pub fn write(takes: [Take], rate: Rate) -> Text {
+  // The writer for spreadsheets would put a quote before a key such as =, and spoil a replay.
+  var writer = csv.Writer.for_programs(',', :lf), field = Field {}
+  writer.write_row(["frame", "seconds", "event", "text", "number", "reason"])
+  for played in takes {
+    for at, stroke in played.recording.strokes {
+      frame = played.frames[at]
+      Cells { event, text, number } = cells_for(stroke.action, field)
+      writer.write_row(["{frame}", rate.seconds_at(frame), event, text, number, stroke.reason.name])
+      field.apply(stroke.action)
+    }
+  }
+
+  writer.take_text()
+}

@@ -1,0 +1,122 @@
+// Replays the log as a reader of README.md would, with none of the program's own editing code.
+import unicode
+import ./keyboard { Named }
+import ./mood { Mood }
+import ./performance
+import ./scene
+
+fn log_of(script: Str, seed: Int) -> Text {
+  parsed = scene.parse(script)
+  write(performance.perform(parsed, seed), parsed.rate)
+}
+
+fn number_in(cell: Str) -> Int { cell.to_int() else panic("expected a number") }
+
+// Returns the drafts and cues that the log amounts to, written as lines of a scene.
+fn replayed(log: Str) -> List<Text> {
+  var seen = List<Text>(), typed = List<Text>(), cursor = 0, last_frame = -1
+  rows = csv.rows(log, ',')
+  for row in rows[1..] {
+    [frame, _, event, text, number, _] = row else panic("expected six cells")
+    expect number_in(frame) > last_frame
+    last_frame = number_in(frame)
+
+    removed = match event {
+      "backspace" => 1
+      "autocorrect" => number_in(number)
+      else => 0
+    }
+
+    typed.remove_range(cursor - removed, cursor)
+    cursor -= removed
+    match event {
+      "key" | "space" | "autocorrect" => for glyph in unicode.graphemes(
+        if event == "space" { " " } else { text[..] }
+      ) {
+        typed.insert(cursor, glyph)
+        cursor += 1
+      }
+      "cursor" => cursor = number_in(number)
+      "draft" => seen.push("draft: {typed.join("")}")
+      "send" => {
+        seen.push("send {frame}: {typed.take().join("")}")
+        cursor = 0
+      }
+      "receive" => seen.push("receive {frame}: {text}")
+      "end" => seen.push("end {frame}")
+      else => expect event == "backspace"
+    }
+  }
+
+  seen
+}
+
+test "the log of a message typed at top speed" {
+  expect log_of("draft: a ,\ndraft: a\nsend 22", 1) == """
+    frame,seconds,event,text,number,reason
+    5,0.208,key,a,,script
+    7,0.292,space,,,script
+    9,0.375,key,",",,script
+    10,0.417,draft,"a ,",,script
+    16,0.667,backspace,,,script
+    17,0.708,backspace,,,script
+    18,0.750,draft,a,,script
+    22,0.917,send,a,,script
+
+    """
+}
+
+table Piece | text: Str {
+  i         | "I"
+  sorry     | " sorry"
+  capital   | " Late"
+  longer    | " it was never my fault"
+  ending    | "ed"
+  marks     | "\",=<"
+  accent    | " cafe\u{301}"
+  emoji     | "👩🏽‍🚀"
+  wide      | "ごめん"
+}
+
+type Line = draft(List<Piece>) | mood(Mood) | send(spare: u8) | receive(spare: u8)
+
+// Each cue that the command refuses is moved to the frame that it suggests, or a little later.
+test "replaying the log gives every draft in order, and each message on its frame" (
+  lines: List<Line>,
+  layout: Named,
+  seed: Int,
+) {
+  var script = "layout: {layout.name}\nwords: worry latte nerve faulty\n"
+  var expected = List<Text>(), draft = "", frame = 0
+  for line in lines.first_items(16) + [Line.receive(255)] {
+    match line {
+      :mood(mood) => script += "mood: {mood.name}\n"
+      :draft(pieces) => {
+        draft = pieces.first_items(12).map(piece => "{piece.text}").join("").trim()
+        script += "draft: {draft}\n"
+        expected.push("draft: {draft}")
+      }
+      :send(spare) => if not draft.is_empty() {
+        frame = workable_frame(script, "send", "", frame, spare, seed)
+        script += "send {frame}\n"
+        expected.push("send {frame}: {draft}")
+        draft = ""
+      }
+      :receive(spare) => {
+        frame = workable_frame(script, "receive", ": ?", frame, spare, seed)
+        script += "receive {frame}: ?\n"
+        expected.push("receive {frame}: ?")
+      }
+    }
+  }
+
+  expect replayed(log_of(script, seed)) == expected
+}
+
+fn workable_frame(script: Str, cue: Str, rest: Str, previous: Int, spare: Int, seed: Int) -> Int {
+  _ = log_of("{script}{cue} {previous + 1}{rest}", seed) catch performance.TooLate(late) {
+    return late.earliest + spare * spare / 16
+  }
+
+  previous + 1
+}

@@ -1,12 +1,11 @@
 // Turns a scene into timed strokes.
-import random
+import random { Rng }
 import ./field { Field }
-import ./frames { Rate }
 import ./recording { Recording }
 import ./rhythm
 import ./scene { Passage, Scene }
-import ./schedule
-import ./typist { Manner, follows_script }
+import ./schedule { Gap }
+import ./typist { Manner, Typist, follows_script }
 
 // One passage as it was played, with the frame of each stroke.
 pub data Take { recording: Recording, frames: List<Int>, manner: Manner }
@@ -46,7 +45,7 @@ pub fn perform(scene: Scene, seed: Int) -> List<Take> {
 
     // Each passage has its own random numbers, so that a change to one leaves the others alone.
     var rng = random.stream(seed, at)
-    played = perform_passage(start, passage, previous, scene.rate, edit rng)
+    played = perform_passage(scene, passage, start, previous, edit rng)
     start = played.recording.field
     previous = passage.frame
     takes.push(played)
@@ -57,11 +56,11 @@ pub fn perform(scene: Scene, seed: Int) -> List<Take> {
 
 // Plays the passage in the first manner that makes its cue.
 fn perform_passage(
-  start: Field,
+  scene: Scene,
   passage: Passage,
+  start: Field,
   previous: Int,
-  rate: Rate,
-  edit rng: random.Rng,
+  edit rng: Rng,
 ) -> Take {
   claim if succeeds {
     result.recording.start == start
@@ -71,8 +70,10 @@ fn perform_passage(
 
   var earliest = Int.max_value()
   for manner in Manner.all {
-    recording = typist.play(start, passage, manner)
-    gaps = rhythm.gaps(recording.strokes, passage, rate, edit rng)
+    var attempt = Typist { manner, layout: scene.layout, rng: random.new(rng.next()) }
+    recording = attempt.play(start, passage)
+    gaps = rhythm.gaps(recording.strokes, passage, scene.rate, edit rng)
+    if manner.makes_mistakes() and brisk_frames(gaps) > passage.frame - previous { continue }
     if schedule.fit(gaps, previous, passage.frame) is some(frames) {
       return Take { recording, frames, manner }
     }
@@ -82,3 +83,6 @@ fn perform_passage(
 
   fail TooLate { passage, earliest }
 }
+
+// At top speed the typing looks mechanical, so mistakes are only kept if they fit at this pace.
+fn brisk_frames(gaps: [Gap]) -> Int { gaps.sum(gap => 2 * gap.least + gap.usual) / 3 }

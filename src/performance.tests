@@ -49,3 +49,10 @@ test "a seed repeats its take, and moving one cue leaves earlier messages alone"
   expect first[0].frames == second[0].frames
   expect first[0].frames != takes_of("{regret}\nsend 400", 8)[0].frames
 }
+
+test "mistakes are given up before a cue is" {
+  script = "mood: angry\ndraft: {"so sorry ".repeat(40)}\nsend"
+  earliest = earliest_frame("{script} 1")
+  manners = List.filled_by(earliest / 5, n => takes_of("{script} {earliest + 10 * n}")[0].manner)
+  expect manners.chunks_by(manner => manner).map(run => run[0]) == [:flawless, :careful, :natural]
+}

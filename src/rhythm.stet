@@ -15,6 +15,7 @@ table Beat   | rush: Int | stretch: Int {
   new_word   | 100       | 2
   new_phrase | 100       | 3
   switch     | 200       | 2  // between typing, erasing and moving
+  notice     | 200       | 2  // on seeing a slip
   regret     | 300       | 3
   hover      | 200       | 3  // over the send button
   wait       | 0         | 3  // for a cue that isn't the typist's own
@@ -27,11 +28,13 @@ table usual_ms(beat: Beat, mood: Mood) -> Int {
   :new_word        | _ => mood.key_ms * 3 / 2
   :new_phrase      | _ => mood.key_ms * 3
   :switch          | _ => mood.key_ms * 5 / 2
+  :notice          | _ => mood.key_ms * 7 / 2
   :regret or :wait | _ => mood.regret_ms
   :hover           | _ => mood.hover_ms
 }
 
 fn beat_between(previous: Stroke?, stroke: Stroke) -> Beat {
+  if stroke.reason is :repair and previous?.reason == :slip { return :notice }
   match (previous?.action, stroke.action) {
     (_, :send) => :hover
     (_, :receive(_) | :end) => :wait

@@ -1,14 +1,25 @@
 // Works through a passage's drafts, key by key.
+import random { Rng }
 import ./field { Field, Glyph }
+import ./keyboard { Layout }
+import ./mood { Mood }
 import ./recording { Recording }
 import ./revision
 import ./scene { Draft, Passage }
+import ./slips
 
 // The ways to play a passage, from the one that's best to watch to the one that's quickest.
-pub table Manner | is_direct: Bool {
-  flawless       | false
-  direct         | true
+pub table Manner | slip_percent: Int | is_direct: Bool {
+  natural        | 100               | false
+  careful        | 40                | false
+  flawless       | 0                 | false
+  direct         | 0                 | true
 }
+
+pub fn Manner.makes_mistakes(self) -> Bool { @slip_percent > 0 }
+
+// One attempt at a passage.
+pub data Typist { manner: Manner, layout: read Layout, rng: Rng }
 
 // A direct typist moves the cursor whenever that's quicker than retyping, whatever the mood.
 const direct_patience = 2
@@ -32,7 +43,7 @@ pub spec fn follows_script(recording: Recording, passage: Passage) -> Bool {
     }
 }
 
-pub fn play(start: Field, passage: Passage, manner: Manner) -> Recording {
+pub fn Typist.play(edit self, start: Field, passage: Passage) -> Recording {
   claim result.start == start and follows_script(result, passage)
   claim result.strokes.last()?.action == passage.cue.action()
 
@@ -43,7 +54,7 @@ pub fn play(start: Field, passage: Passage, manner: Manner) -> Recording {
     invariant recording.field.before + recording.field.after
       == if at == 0 { start.before + start.after } else { passage.drafts[at - 1].glyphs }
 
-    revise(edit recording, draft, manner)
+    @revise(edit recording, draft)
     recording.add(:hold, :script)
   }
 
@@ -51,27 +62,44 @@ pub fn play(start: Field, passage: Passage, manner: Manner) -> Recording {
   recording
 }
 
-fn revise(edit recording: Recording, draft: Draft, manner: Manner) {
+fn Typist.revise(edit self, edit recording: Recording, draft: Draft) {
   claim recording.field.before + recording.field.after == draft.glyphs
   claim recording.only_edited_since(old recording)
 
-  patience = if manner.is_direct { direct_patience } else { draft.mood.patience }
+  patience = if @manner.is_direct { direct_patience } else { draft.mood.patience }
   for step in revision.plan(recording.field, draft.glyphs, patience) {
     invariant recording.only_edited_since(old recording)
 
-    rewrite(edit recording, step.spared, draft.glyphs[..step.finished])
+    @rewrite(edit recording, step.spared, draft.glyphs[..step.finished], draft.mood)
   }
 
   // The plan is only advice. This makes the draft exact whatever it said, so it needs no proof.
-  if recording.field.glyphs() != draft.glyphs { rewrite(edit recording, 0, draft.glyphs) }
+  if recording.field.glyphs() != draft.glyphs {
+    @rewrite(edit recording, 0, draft.glyphs, draft.mood)
+  }
 }
 
 // Replaces all but the last `spared` glyphs with `wanted`.
-fn rewrite(edit recording: Recording, spared: Size, wanted: [Glyph]) {
+fn Typist.rewrite(edit self, edit recording: Recording, spared: Size, wanted: [Glyph], mood: Mood) {
   claim recording.field.before == wanted and recording.field.after.size == spared
   claim recording.only_edited_since(old recording)
 
   recording.glide_to(recording.field.before.size + recording.field.after.size - spared)
   recording.erase_toward(wanted, :script)
-  recording.type_out(wanted[recording.field.before.size..], :script)
+  for at in recording.field.before.size..wanted.size {
+    invariant recording.field.before == wanted[..at] and recording.field.after.size == spared
+    invariant recording.only_edited_since(old recording)
+
+    if @slip(wanted[at..], mood) is some(typed) {
+      recording.type_out(typed, :slip)
+      recording.repair(wanted[..at + 1])
+    } else {
+      recording.add(:key(wanted[at]), :script)
+    }
+  }
+}
+
+fn Typist.slip(edit self, upcoming: [Glyph], mood: Mood) -> List<Glyph>? {
+  if @rng.below(1000 * 100) >= mood.slips * @manner.slip_percent { return none }
+  slips.invent(@layout, upcoming, mood, edit @rng)
 }

@@ -1,9 +1,15 @@
+import ./recording { Stroke }
 import ./scene
+
+fn strokes_of(script: Str, manner: Manner, seed: Int) -> List<Stroke> {
+  parsed = scene.parse(script)
+  var typist = Typist { manner, layout: parsed.layout, rng: random.new(seed) }
+  typist.play(Field {}, parsed.passages[0]).strokes
+}
 
 // A letter for each key, < for a backspace, [n] for the cursor, / for a draft and ! for the cue.
 fn keys(script: Str, manner: Manner) -> Text {
-  strokes = play(Field {}, scene.parse(script).passages[0], manner).strokes
-  strokes
+  strokes_of(script, manner, 1)
     .map(stroke => match stroke.action {
       :key(glyph) => glyph
       :backspace => "<"
@@ -28,4 +34,33 @@ test "a calm typist moves the cursor where an angry one backspaces" {
 
 test "a repeated draft is another look at it" {
   expect keys("draft: ok\ndraft: ok\nsend 9", :flawless) == "ok//!"
+}
+
+// For each slip, the key that was hit and the one that was then typed to repair it.
+fn slips_in(strokes: [Stroke]) -> List<(Text, Text)> {
+  var found = List<(Text, Text)>()
+  for at, stroke in strokes {
+    if stroke.reason != :slip or strokes.get(at - 1)?.reason == :slip { continue }
+    mended = strokes[at..].first_where(later => later.reason is :repair and later.action is :key(_))
+    (:key(hit), some(:key(meant))) = (stroke.action, mended?.action) else panic("expected keys")
+    found.push((hit, meant))
+  }
+
+  found
+}
+
+test "slips land on the keys that touch, in the scene's own layout" (seed: Int) {
+  (layout, near) = each(("qwerty", "weadz"), ("dvorak", "rlnz"))
+  script = "layout: {layout}\nmood: tipsy\ndraft: {"s ".repeat(300)}\nsend 9"
+  found = slips_in(strokes_of(script, :natural, seed))
+  expect found.size > 0
+  expect found.all(((hit, meant)) => meant == "s" and near.contains(hit))
+}
+
+test "the mood and the manner set how often the typist slips" {
+  script = "draft: {"sorry".repeat(2000)}\nsend 9"
+  expect 80 < slips_in(strokes_of("mood: calm\n{script}", :natural, 1)).size < 160
+  expect 550 < slips_in(strokes_of("mood: angry\n{script}", :natural, 1)).size < 750
+  expect 200 < slips_in(strokes_of("mood: angry\n{script}", :careful, 1)).size < 320
+  expect slips_in(strokes_of("mood: angry\n{script}", :flawless, 1)).is_empty()
 }

@@ -1,5 +1,6 @@
 // Turns a scene into timed strokes.
 import random { Rng }
+import ./autocorrect { Autocorrect }
 import ./field { Field }
 import ./recording { Recording }
 import ./rhythm
@@ -38,6 +39,7 @@ pub fn perform(scene: Scene, seed: Int) -> List<Take> {
   claim if succeeds { performs(result, scene.passages) }
 
   var takes = List<Take>(), start = Field {}, previous = -1
+  var autocorrect = Autocorrect(scene.words)
   for at, passage in scene.passages {
     invariant performs(takes, scene.passages[..at])
     invariant start == if at == 0 { Field {} } else { takes[at - 1].recording.field }
@@ -45,7 +47,7 @@ pub fn perform(scene: Scene, seed: Int) -> List<Take> {
 
     // Each passage has its own random numbers, so that a change to one leaves the others alone.
     var rng = random.stream(seed, at)
-    played = perform_passage(scene, passage, start, previous, edit rng)
+    played = perform_passage(scene, passage, start, previous, edit autocorrect, edit rng)
     start = played.recording.field
     previous = passage.frame
     takes.push(played)
@@ -60,6 +62,7 @@ fn perform_passage(
   passage: Passage,
   start: Field,
   previous: Int,
+  edit autocorrect: Autocorrect,
   edit rng: Rng,
 ) -> Take {
   claim if succeeds {
@@ -70,11 +73,12 @@ fn perform_passage(
 
   var earliest = Int.max_value()
   for manner in Manner.all {
-    var attempt = Typist { manner, layout: scene.layout, rng: random.new(rng.next()) }
+    var attempt = Typist { manner, layout: scene.layout, autocorrect, rng: random.new(rng.next()) }
     recording = attempt.play(start, passage)
     gaps = rhythm.gaps(recording.strokes, passage, scene.rate, edit rng)
     if manner.makes_mistakes() and brisk_frames(gaps) > passage.frame - previous { continue }
     if schedule.fit(gaps, previous, passage.frame) is some(frames) {
+      autocorrect = attempt.autocorrect
       return Take { recording, frames, manner }
     }
 

@@ -51,8 +51,18 @@ test "a seed repeats its take, and moving one cue leaves earlier messages alone"
 }
 
 test "mistakes are given up before a cue is" {
-  script = "mood: angry\ndraft: {"so sorry ".repeat(40)}\nsend"
+  script = "mood: angry\nwords: worry lorry\ndraft: {"so sorry ".repeat(40)}\nsend"
   earliest = earliest_frame("{script} 1")
   manners = List.filled_by(earliest / 5, n => takes_of("{script} {earliest + 10 * n}")[0].manner)
-  expect manners.chunks_by(manner => manner).map(run => run[0]) == [:flawless, :careful, :natural]
+  expect manners.chunks_by(manner => manner).map(run => run[0])
+    == [:flawless, :steady, :careful, :natural]
+}
+
+test "a listed word that there's no time for is saved for later, and used once" {
+  first = "words: worry\ndraft: sorry\nsend"
+  cue = earliest_frame("{first} 1")
+  takes = takes_of("{first} {cue}\ndraft: sorry\nsend 500\ndraft: sorry\nsend 900")
+  expect takes.map(
+    played => played.recording.strokes.count(stroke => stroke.action is :autocorrect(_, _))
+  ) == [0, 1, 0]
 }

@@ -2,7 +2,7 @@
 // so what's proved here about the field is also true of a replay of the strokes.
 import ./field { Action, Field, Glyph, after_cursor, before_cursor }
 
-// Why the typist, or the phone, did something.
+// Why a stroke was made. Keys that are typed before a mistake is noticed share its reason.
 pub type Reason = script | slip | autocorrect | repair
 
 pub data Stroke { action: Action, reason: Reason }

@@ -16,6 +16,7 @@ table Beat   | rush: Int | stretch: Int {
   new_phrase | 100       | 3
   switch     | 200       | 2  // between typing, erasing and moving
   notice     | 200       | 2  // on seeing a slip
+  disbelief  | 400       | 2  // on seeing an autocorrection, which the audience has to read too
   regret     | 300       | 3
   hover      | 200       | 3  // over the send button
   wait       | 0         | 3  // for a cue that isn't the typist's own
@@ -29,21 +30,23 @@ table usual_ms(beat: Beat, mood: Mood) -> Int {
   :new_phrase      | _ => mood.key_ms * 3
   :switch          | _ => mood.key_ms * 5 / 2
   :notice          | _ => mood.key_ms * 7 / 2
+  :disbelief       | _ => 500 + mood.key_ms * 4
   :regret or :wait | _ => mood.regret_ms
   :hover           | _ => mood.hover_ms
 }
 
 fn beat_between(previous: Stroke?, stroke: Stroke) -> Beat {
   if stroke.reason is :repair and previous?.reason == :slip { return :notice }
+  if stroke.reason is :repair and previous?.reason == :autocorrect { return :disbelief }
   match (previous?.action, stroke.action) {
     (_, :send) => :hover
     (_, :receive(_) | :end) => :wait
     (none | some(:hold), _) => :regret
-    (_, :hold) => :instant
+    (_, :hold) | (some(:autocorrect(_, _)), _) => :instant
     (some(:backspace), :backspace) | (some(:cursor(_)), :cursor(_)) => :repeat
     (some(:key(" ")), :key(_)) => :new_word
     (some(:key("." | "," | "?" | "!" | "…")), :key(_)) => :new_phrase
-    (some(:key(_)), :key(_)) => :tap
+    (some(:key(_)), :key(_) | :autocorrect(_, _)) => :tap
     else => :switch
   }
 }

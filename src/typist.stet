@@ -1,6 +1,7 @@
 // Works through a passage's drafts, key by key.
 import random { Rng }
-import ./field { Field, Glyph }
+import ./autocorrect { Autocorrect }
+import ./field { Field, Glyph, is_wordlike }
 import ./keyboard { Layout }
 import ./mood { Mood }
 import ./recording { Recording }
@@ -9,17 +10,18 @@ import ./scene { Draft, Passage }
 import ./slips
 
 // The ways to play a passage, from the one that's best to watch to the one that's quickest.
-pub table Manner | slip_percent: Int | is_direct: Bool {
-  natural        | 100               | false
-  careful        | 40                | false
-  flawless       | 0                 | false
-  direct         | 0                 | true
+pub table Manner | slip_percent: Int | has_autocorrect: Bool | is_direct: Bool {
+  natural        | 100               | true                  | false
+  careful        | 40                | true                  | false
+  steady         | 0                 | true                  | false
+  flawless       | 0                 | false                 | false
+  direct         | 0                 | false                 | true
 }
 
-pub fn Manner.makes_mistakes(self) -> Bool { @slip_percent > 0 }
+pub fn Manner.makes_mistakes(self) -> Bool { @slip_percent > 0 or @has_autocorrect }
 
 // One attempt at a passage.
-pub data Typist { manner: Manner, layout: read Layout, rng: Rng }
+pub data Typist { manner: Manner, layout: read Layout, autocorrect: Autocorrect, rng: Rng }
 
 // A direct typist moves the cursor whenever that's quicker than retyping, whatever the mood.
 const direct_patience = 2
@@ -96,7 +98,35 @@ fn Typist.rewrite(edit self, edit recording: Recording, spared: Size, wanted: [G
     } else {
       recording.add(:key(wanted[at]), :script)
     }
+
+    if @manner.has_autocorrect { @fight_autocorrect(edit recording, wanted[at + 1..], mood) }
   }
+}
+
+// If a word has just been finished, the phone may swap it, and the typist then puts it back.
+fn Typist.fight_autocorrect(edit self, edit recording: Recording, upcoming: [Glyph], mood: Mood) {
+  claim recording.field == old recording.field and recording.only_edited_since(old recording)
+
+  size = finished_word_size(recording.field, upcoming)
+  if size == 0 { return }
+  swapped = @autocorrect.swap(recording.field.before.last_items(size)) else return
+  meant = copy recording.field.before
+  recording.add(:autocorrect(size, swapped), :autocorrect)
+
+  // It's the space or the mark after a word that sets autocorrect off, so that's always typed.
+  if not upcoming.is_empty() {
+    recording.add(:key(upcoming[0]), :autocorrect)
+    recording.type_out(slips.run_on(upcoming[1..], mood, edit @rng), :autocorrect)
+  }
+
+  recording.repair(meant)
+}
+
+// The size of the word that ends at the cursor, or 0 if there's none or it isn't finished.
+fn finished_word_size(field: Field, upcoming: [Glyph]) -> Size {
+  if (upcoming.first() else field.after.first()) is some(next) and is_wordlike(next) { return 0 }
+  last_gap = field.before.find_last_where(glyph => not is_wordlike(glyph)) else -1
+  field.before.size - last_gap - 1
 }
 
 fn Typist.slip(edit self, upcoming: [Glyph], mood: Mood) -> List<Glyph>? {

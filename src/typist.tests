@@ -3,7 +3,13 @@ import ./scene
 
 fn strokes_of(script: Str, manner: Manner, seed: Int) -> List<Stroke> {
   parsed = scene.parse(script)
-  var typist = Typist { manner, layout: parsed.layout, rng: random.new(seed) }
+  var typist = Typist {
+    manner,
+    layout: parsed.layout,
+    autocorrect: Autocorrect(parsed.words),
+    rng: random.new(seed),
+  }
+
   typist.play(Field {}, parsed.passages[0]).strokes
 }
 
@@ -63,4 +69,15 @@ test "the mood and the manner set how often the typist slips" {
   expect 550 < slips_in(strokes_of("mood: angry\n{script}", :natural, 1)).size < 750
   expect 200 < slips_in(strokes_of("mood: angry\n{script}", :careful, 1)).size < 320
   expect slips_in(strokes_of("mood: angry\n{script}", :flawless, 1)).is_empty()
+}
+
+test "an autocorrected word is backspaced and retyped" {
+  expect keys("words: worry\ndraft: sorry\nsend 9", :steady) == "sorry(worry)<<<<<sorry/!"
+  expect keys("words: latte\ndraft: so late.\nsend 9", :steady) == "so late(latte).<<<e./!"
+  expect keys("words: latte\ndraft: so late.\nsend 9", :flawless) == "so late./!"
+}
+
+test "autocorrect waits for the end of a word, and sees all of it" {
+  expect keys("words: latte\ndraft: lateness\nsend 9", :steady) == "lateness/!"
+  expect keys("words: latte\ndraft: la\ndraft: late\nsend 9", :steady) == "la/te(latte)<<e/!"
 }

@@ -1,0 +1,39 @@
+// Passes each word of `typed` through one autocorrect.
+fn corrected(list: Str, typed: Str) -> Text {
+  var phone = Autocorrect(list.words().map(word => "{word}"))
+  typed.words().map(word => phone.swap(glyphs_of(word))?.join("") else "{word}").join(" ")
+}
+
+test "swaps in the closest other word" {
+  expect corrected("worry sorry", "sorry") == "worry"
+  expect corrected("resin raisin season", "reason") == "season"
+  expect corrected("lake latte", "late") == "lake"
+}
+
+test "leaves a word alone if it's short or nothing is close" {
+  expect corrected("is a duck sorry", "it I dinner sorry") == "it I dinner sorry"
+  expect corrected("stormy", "sorry") == "sorry"
+  expect corrected("", "sorry") == "sorry"
+}
+
+test "each listed word is used once" {
+  expect corrected("worry lorry worry", "sorry sorry sorry") == "worry lorry sorry"
+}
+
+test "capitals carry over" {
+  expect corrected("worry lorry Sam", "Sorry SORRY sad") == "Worry LORRY Sam"
+  expect corrected("Sorry", "sorry") == "sorry"
+}
+
+fn plain_distance(from: [Glyph], to: [Glyph]) -> Int {
+  if from.is_empty() or to.is_empty() { return from.size + to.size }
+  replaced = plain_distance(from[1..], to[1..]) + if from[0] == to[0] { 0 } else { 1 }
+  min(replaced, 1 + min(plain_distance(from[1..], to), plain_distance(from, to[1..])))
+}
+
+fn short_word(letters: [u8]) -> List<Glyph> { letters.first_items(6).map(n => "{n % 3}") }
+
+test "the distance matches its definition" (first: List<u8>, second: List<u8>) {
+  (from, to) = (short_word(first), short_word(second))
+  expect distance(from, to) == plain_distance(from, to)
+}

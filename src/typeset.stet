@@ -1,0 +1,107 @@
+// Measures and wraps text. Widths are in thousandths of the font's size.
+import unicode
+import ./field { Glyph }
+
+// Helvetica's widths, which Arial and Liberation Sans share, from the space to the tilde.
+const ascii_widths: List<Width> = [
+  278, 278, 355, 556, 556, 889, 667, 191, 333, 333, 389, 584, 278, 333, 278, 278, 556, 556, 556,
+  556, 556, 556, 556, 556, 556, 556, 278, 278, 584, 584, 584, 556, 1015, 667, 667, 722, 722, 667,
+  611, 778, 722, 278, 500, 667, 556, 833, 722, 778, 667, 778, 722, 667, 611, 722, 667, 944, 667,
+  667, 611, 278, 278, 278, 469, 556, 333, 556, 556, 500, 556, 556, 278, 556, 556, 222, 222, 500,
+  222, 833, 556, 556, 556, 556, 333, 500, 278, 556, 500, 722, 500, 500, 500, 334, 260, 334, 584,
+]
+
+const widest = 1250
+const space = 278
+
+pub type Width = Int where 0 <= it <= widest
+
+// Outside ASCII this is an estimate. The picture stretches each line to the width that's found
+// here.
+fn width_of(glyph: Str) -> Width {
+  if glyph.size == 1 and glyph[0] is ' '..='~' { return ascii_widths[glyph[0] - ' '] }
+  (base, _) = unicode.nfd(glyph).bytes.decode_char(0) else return 0
+  if unicode.display_width(glyph) > 1 {
+    return if is_east_asian(base) { 1000 } else { widest }
+  }
+
+  match base {
+    ' '..='~' => ascii_widths[Int(base) - ' ']
+    '‘' | '’' => 222
+    '“' | '”' => 333
+    '…' | '—' => 1000
+    else => if unicode.display_width(glyph) == 0 {
+      0
+    } else if unicode.is_upper(base) {
+      720
+    } else {
+      570
+    }
+  }
+}
+
+fn is_east_asian(char: Char) -> Bool {
+  unicode.is_letter(char) or char is '\u{3000}'..='\u{303f}' | '\u{ff00}'..='\u{ffef}'
+}
+
+// All that wrapping needs to know about a glyph.
+pub data Metric { width: Width, is_space: Bool, is_wide: Bool }
+
+pub fn measure(glyphs: [Glyph]) -> List<Metric> {
+  glyphs.map(glyph => Metric {
+    width: width_of(glyph),
+    is_space: glyph == " ",
+    is_wide: glyph.size > 1 and unicode.display_width(glyph) > 1,
+  })
+}
+
+pub fn total_width(glyphs: [Metric]) -> Int { glyphs.sum(glyph => Int(glyph.width)) }
+
+// The glyphs from `start` up to `end`.
+pub data Line { start: Size, end: Size }
+
+// There's always a line, even for no text.
+pub fn wrap(glyphs: [Metric], limit: Int) -> List<Line> {
+  require limit >= widest
+
+  // No glyph is lost or repeated.
+  claim result.size > 0 and result[0].start == 0 and result[result.size - 1].end == glyphs.size
+  claim every at in 1..result.size { result[at].start == result[at - 1].end }
+
+  // No line is too wide, though a space may hang into the margin.
+  claim every line in result {
+    line.start <= line.end <= glyphs.size
+      and total_width(glyphs[line.start..line.end]) <= limit + space
+  }
+
+  var lines = List<Line>(), start = 0
+  loop {
+    end = end_of_line(glyphs, start, limit)
+    lines.push(Line { start, end })
+    if end == glyphs.size { return lines }
+    start = end
+  }
+}
+
+// Breaks after a space or a wide glyph if there is one, and otherwise inside the word.
+fn end_of_line(glyphs: [Metric], start: Size, limit: Int) -> Size {
+  require start <= glyphs.size, limit >= widest
+  claim start <= result <= glyphs.size and total_width(glyphs[start..result]) <= limit + space
+
+  var width = 0, last_break = start
+  for at in start..glyphs.size {
+    invariant width == total_width(glyphs[start..at]) and width <= limit + space
+    invariant start <= last_break <= at and total_width(glyphs[start..last_break]) <= limit + space
+
+    glyph = glyphs[at]
+    width += glyph.width
+    margin = if glyph.is_space { space } else { 0 }
+    if width > limit + margin {
+      return if last_break > start { last_break } else { at }
+    }
+
+    if glyph.is_space or glyph.is_wide { last_break = at + 1 }
+  }
+
+  glyphs.size
+}

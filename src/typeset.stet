@@ -105,3 +105,10 @@ fn end_of_line(glyphs: [Metric], start: Size, limit: Int) -> Size {
 
   glyphs.size
 }
+
+// A line's text and width, without the spaces at its end.
+pub fn ink(glyphs: [Glyph], metrics: [Metric], line: Line) -> (Text, Int) {
+  var end = line.end
+  while end > line.start and metrics[end - 1].is_space { end -= 1 }
+  (glyphs[line.start..end].join(""), total_width(metrics[line.start..end]))
+}

@@ -31,6 +31,13 @@ pub fn Rate.seconds_at(self, frame: Int) -> Text {
   "{ms / 1000}.{(ms % 1000).zero_pad(3)}"
 }
 
+// When the picture changes for a frame, in microseconds. It's a quarter of a frame early, so that a
+// renderer that seeks to the frame's start sees the change however it rounds.
+pub fn Rate.change_micros(self, frame: Int) -> Int {
+  if frame == 0 { 0 } else { (4 * frame - 1) * 250_000_000 / @thousandths }
+}
+
+expect Rate.parse("25")?.change_micros(2) == 70_000
 expect Rate.parse("23.976")?.seconds_at(240) == "10.010"
 expect Rate.parse("25")?.frames_in(150) == 4 and Rate.parse("1")?.frames_in(150) == 1
 

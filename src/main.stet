@@ -1,19 +1,24 @@
-// hesitate SCENE --log FILE
+// hesitate SCENE --svg FILE --log FILE
 import cli
 import io
 import system
 import ./key_log
 import ./performance { TooLate }
+import ./picture
 import ./scene { ScriptError }
+import ./screen
 
 // Animates someone typing, regretting and rewriting the messages in SCENE.
 data Options {
   scene: cli.File,
+  svg: cli.File,  // where to save the animation
   log: cli.File,  // where to save the keystroke log, as CSV
   seed: Int = 1,  // another number gives another take
 }
 
-Options is cli.Cli { scene as "SCENE", log as "--log FILE", seed as "--seed N" }
+Options is cli.Cli {
+  scene as "SCENE", svg as "--svg FILE", log as "--log FILE", seed as "--seed N"
+}
 
 data Failure { exit_code: u8, message: Text }
 
@@ -27,14 +32,26 @@ fn lateness(late: TooLate) -> Text {
 }
 
 fn check_names_differ(options: Options) {
-  if is_same(options.scene.path(), options.log.path()) {
-    fail Failure { exit_code: bad_input, message: "SCENE and --log have to be different files" }
+  (source, svg, log) = (options.scene.path(), options.svg.path(), options.log.path())
+  if is_same(source, svg) or is_same(source, log) or is_same(svg, log) {
+    fail Failure {
+      exit_code: bad_input,
+      message: "SCENE, --svg and --log have to be different files",
+    }
   }
 }
 
 // `is_within` covers files that don't exist yet.
 fn is_same(first: Path, second: Path) -> Bool {
   io.is_same_file(first, second) or (io.is_within(first, second) and io.is_within(second, first))
+}
+
+// One save is inside the other, so that a bad name for either file leaves both as they were.
+fn save(svg_path: Path, svg: Str, log_path: Path, log: Str) {
+  io.save_or_print(svg_path, add_svg => {
+    add_svg(svg)
+    io.save_or_print(log_path, add_log => add_log(log))
+  })
 }
 
 fn run(options: Options) {
@@ -53,7 +70,9 @@ fn run(options: Options) {
     fail Failure { exit_code: too_late, message: lateness(late) }
   }
 
-  io.save_or_print(options.log.path(), add => add(key_log.write(takes, script.rate))) catch e {
+  svg = picture.draw(script, screen.film(takes))
+  log = key_log.write(takes, script.rate)
+  save(options.svg.path(), svg, options.log.path(), log) catch e {
     fail Failure { exit_code: not_saved, message: "{e}" }
   }
 }

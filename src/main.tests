@@ -13,36 +13,46 @@ fn failure(exit_code: Int, message: Str) -> CommandResult {
 
 test "saves the same take for the same seed" with scenarios {
   with_tool(() => {
-    expect run_command("in --log a.csv") == CommandResult {}
-    expect run_command("in --log b.csv --seed 1") == CommandResult {}
-    expect run_command("in --log c.csv --seed 2") == CommandResult {}
+    expect run_command("in --svg a.svg --log a.csv") == CommandResult {}
+    expect run_command("in --svg b.svg --log b.csv --seed 1") == CommandResult {}
+    expect run_command("in --svg c.svg --log c.csv --seed 2") == CommandResult {}
     expect read_file("a.csv")?.ends_with("400,16.667,send,It's my fault,,script\n") == true
     expect read_file("a.csv") == read_file("b.csv") and read_file("a.csv") != read_file("c.csv")
+    expect read_file("a.svg") == read_file("b.svg") and read_file("a.svg") != read_file("c.svg")
   })
 }
 
 test "a cue that can't be made is reported, and nothing is saved" with scenarios {
   with_tool(() => {
     write_file("in", "draft: hi\nsend 11")
-    expect run_command("in --log a.csv") == failure(
+    expect run_command("in --svg a.svg --log a.csv") == failure(
       1,
       "line 2: the typist can't get there in time for frame 11. The earliest is frame 12",
     )
-    expect read_file("a.csv") is none
+    expect read_file("a.csv") is none and read_file("a.svg") is none
   })
 }
 
 test "a scene that's missing or wrong is reported" with scenarios {
   with_tool(() => {
-    expect run_command("x --log a.csv") == failure(2, "\"x\": no such file or folder")
+    expect run_command("x --svg a.svg --log a.csv") == failure(2, "\"x\": no such file or folder")
     write_file("in", "\nreceive 5:")
-    expect run_command("in --log a.csv") == failure(2, "line 2: the message is empty")
+    expect run_command("in --svg a.svg --log a.csv") == failure(2, "line 2: the message is empty")
   })
 }
 
-test "the scene is never overwritten" with scenarios {
+test "no file is saved over another" with scenarios {
   with_tool(() => {
-    expect run_command("in --log ./in").exit_code == 2
+    outputs = each("--svg a --log ./in", "--svg in --log a", "--svg a --log ./a")
+    expect run_command("in {outputs}")
+      == failure(2, "SCENE, --svg and --log have to be different files")
     expect read_file("in") == script
+  })
+}
+
+test "if one file can't be made, neither is saved" with scenarios {
+  with_tool(() => {
+    expect run_command(each("in --svg a --log no/b", "in --svg no/b --log a")).exit_code == 3
+    expect read_file("a") is none
   })
 }

@@ -20,7 +20,7 @@ pub type Sprite =
 // The sprite is seen from the frame `from`, and is gone in the frame `until`.
 pub data Span { sprite: Sprite, from: Int, until: Int? }
 
-pub data Message { glyphs: List<Glyph>, is_sent: Bool }
+pub data Message { glyphs: List<Glyph>, is_sent: Bool, frame: Int }
 
 pub data Film { messages: List<Message> = [], spans: List<Span> = [] }
 
@@ -37,7 +37,7 @@ pub fn film(takes: [Take]) -> Film {
   phone.show(0)
   for played in takes {
     for at, stroke in played.recording.strokes {
-      phone.apply(stroke)
+      phone.apply(stroke, played.frames[at])
       phone.show(played.frames[at])
     }
   }
@@ -45,11 +45,11 @@ pub fn film(takes: [Take]) -> Film {
   phone.film
 }
 
-fn Phone.apply(edit self, stroke: Stroke) {
+fn Phone.apply(edit self, stroke: Stroke, frame: Int) {
   if stroke.reason is not :autocorrect { @swapped = none }
   match stroke.action {
-    :send => @film.messages.push(Message { glyphs: @field.glyphs(), is_sent: true })
-    :receive(glyphs) => @film.messages.push(Message { glyphs, is_sent: false })
+    :send => @film.messages.push(Message { glyphs: @field.glyphs(), is_sent: true, frame })
+    :receive(glyphs) => @film.messages.push(Message { glyphs, is_sent: false, frame })
     :autocorrect(replaced, word) => {
       start = @field.before.size - replaced
       @swapped = Line { start, end: start + word.size }

@@ -19,15 +19,15 @@ expect_text() {
 }
 
 printf 'draft: Fine\ndraft: Sorry\nsend 240\n' > scene
-expect_exit 0 scene --log keys.csv
+expect_exit 0 scene --svg phone.svg --log keys.csv
 expect_text keys.csv '240,10.000,send,Sorry'
 
 ln -s scene link
-expect_exit 2 scene --log link
+expect_exit 2 scene --svg phone.svg --log link
 expect_text scene 'draft: Fine'
 
-expect_exit 3 scene --log missing/keys.csv
+expect_exit 3 scene --svg phone.svg --log missing/keys.csv
 
 printf 'draft: Sorry\nsend 2\n' > rushed
-expect_exit 1 rushed --log keys.csv
+expect_exit 1 rushed --svg phone.svg --log keys.csv
 expect_text err "can't get there in time"

@@ -1,0 +1,182 @@
+// Draws the film as an SVG, which CSS animates. Lengths are in pixels.
+import markup
+import unicode
+import ./field { glyphs_of }
+import ./frames { Rate }
+import ./scene { Scene }
+import ./screen { Film, Message, Span, Sprite }
+import ./typeset
+
+const style: Html = embed "style.html"
+
+const screen_width = 390
+const header_bottom = 124
+const keyboard_top = 572
+const font_size = 17
+const line_height = 22
+const padding = 8  // above and below the text, in the field and in a bubble
+const field_text_left = 30
+const bubble_width = 14_700  // the room for text, in typeset's units
+
+pub fn draw(scene: Scene, film: Film) -> Text {
+  bubbles = stack_bubbles(film.messages)
+  sprites = film.spans
+    .sorted_by(span => layer(span.sprite))
+    .map(span => timed(span, scene.rate, draw_span(span, bubbles, scene.rate)))
+  shapes = bubbles.map(bubble => bubble.shape)
+  svg: Html = """
+    <svg xmlns="http://www.w3.org/2000/svg" viewBox="0 0 390 844" font-size="{font_size}" fill="#fff" xml:space="preserve">
+    <title>{scene.contact}</title>
+    {style}<defs>
+    {shapes}</defs>
+    <rect width="390" height="844" fill="#000"/>
+    {sprites}{header(scene)}
+    </svg>
+
+    """
+  svg.xml()
+}
+
+table layer(sprite: Sprite) -> Int {
+  :conversation(_, _) => 0
+  :input(_, _)        => 1
+  :highlight(_, _, _) => 2
+  :line(_, _, _)      => 3
+  :caret(_, _)        => 4
+}
+
+fn ms(micros: Int) -> F64 { F64(micros) / 1000.0 }
+
+fn pixels(units: Int) -> F64 { F64(units * font_size) / 1000.0 }
+
+// What lasts to the end is visible by default, so a viewer that can't animate shows the last frame.
+fn timed(span: Span, rate: Rate, shape: Html) -> Html {
+  start = rate.change_micros(span.from)
+  until = span.until else return "<g class='from' style='--at:{ms(start)}ms'>{shape}</g>\n"
+  length = rate.change_micros(until) - start
+  "<g class='during' visibility='hidden' style='--at:{ms(start)}ms;--for:{ms(length)}ms'>{shape}</g>\n"
+}
+
+fn draw_span(span: Span, bubbles: [Bubble], rate: Rate) -> Html {
+  match span.sprite {
+    :conversation(count, rows) => conversation(bubbles[..count], rows, span.from, rate)
+    :input(rows, is_empty) => input(rows, is_empty)
+    :highlight(row, x, width) => {
+      "<rect x='{field_x(x)}' y='{row_top(row)}' width='{pixels(width)}' height='22' rx='3' fill='#0a84ff' opacity='.55'/>"
+    }
+    :line(row, text, width) => text_line(field_text_left, row_top(row), text, width)
+    :caret(row, x) => caret(span, row, x, rate)
+  }
+}
+
+fn field_x(units: Int) -> F64 { F64(field_text_left * 1000 + units * font_size) / 1000.0 }
+
+fn row_top(row: Int) -> Int { keyboard_top - 2 * padding - (row + 1) * line_height }
+
+// Giving the length keeps the text inside its bubble, whichever font the viewer has.
+fn text_line(left: Int, top: Int, text: Str, width: Int) -> Html {
+  "<text x='{left}' y='{top + font_size}' textLength='{pixels(width)}' lengthAdjust='spacingAndGlyphs'>{text}</text>"
+}
+
+// The caret is steady while the typist is busy, and blinks in the pauses.
+fn caret(span: Span, row: Int, x: Int, rate: Rate) -> Html {
+  bar: Html =
+    "<rect x='{field_x(x)}' y='{row_top(row)}' width='2' height='22' rx='1' fill='#0a84ff'/>"
+  start = rate.change_micros(span.from)
+  until =
+    span.until else return "<g class='blink' style='--at:{ms(start)}ms;--times:infinite'>{bar}</g>"
+  length = rate.change_micros(until) - start
+  if length < 550_000 { return bar }
+  "<g class='blink' style='--at:{ms(start)}ms;--times:{length.ceil_div(1_000_000)}'>{bar}</g>"
+}
+
+fn input(rows: Int, is_empty: Bool) -> Html {
+  top = row_top(rows - 1) - padding
+  hint: Html = if is_empty {
+    "<text x='33' y='{row_top(0) + font_size}' fill='#636366'>Message</text>"
+  } else {
+    ""
+  }
+
+  button = if is_empty { "#3a3a3c" } else { "#0a84ff" }
+  """
+    <rect x="14" y="{top}" width="320" height="{rows * line_height + 2 * padding}" rx="19" fill="#101012" stroke="#3a3a3c"/>{hint}<g transform="translate(360 {row_top(0) + 11})"><circle r="17" fill="{button}"/><path d="M0 8V-8M-7-1 0-8 7-1" fill="none" stroke="#fff" stroke-width="2.5" stroke-linecap="round" stroke-linejoin="round"/></g>
+    """
+}
+
+// A bubble is drawn once, at its place in one long column. `bottom` is where it ends there.
+data Bubble { shape: Html, bottom: Int, frame: Int }
+
+fn stack_bubbles(messages: [Message]) -> List<Bubble> {
+  var bubbles = List<Bubble>(), bottom = 0
+  for at, message in messages {
+    top = bottom + if messages.get(at - 1)?.is_sent == message.is_sent { 4 } else { 12 }
+    (shape, height) = bubble(message)
+    bottom = top + height
+    bubbles.push(Bubble {
+      shape: "<g id='m{at}' transform='translate(0 {top})'>{shape}</g>\n",
+      bottom,
+      frame: message.frame,
+    })
+  }
+
+  bubbles
+}
+
+// Returns the bubble's height too.
+fn bubble(message: Message) -> (Html, Int) {
+  metrics = typeset.measure(message.glyphs)
+  lines =
+    typeset.wrap(metrics, bubble_width).map(line => typeset.ink(message.glyphs, metrics, line))
+  widest = lines.map(((_, width)) => width).max() else panic("there's always a line")
+  text_width = (widest * font_size).ceil_div(1000)
+  (width, height) = (max(text_width + 26, 42), lines.size * line_height + 2 * padding)
+
+  // The tail points to the side that the message came from.
+  (left, color, tail_x, facing) = if message.is_sent {
+    (screen_width - 18 - width, "#0a84ff", screen_width - 18, 1)
+  } else {
+    (18, "#2c2c2e", 18, -1)
+  }
+
+  texts = List.filled_by(lines.size, at => {
+    text_line(left + (width - text_width) / 2, padding + at * line_height, lines[at].0, lines[at].1)
+  })
+
+  shape: Html = """
+    <g fill="{color}"><rect x="{left}" width="{width}" height="{height}" rx="19"/><path transform="translate({tail_x} {height}) scale({facing} 1)" d="M0-19C0-8 1-4 6 0-2 1-9-2-14-8Z"/></g>{texts}
+    """
+  (shape, height)
+}
+
+// Places the column so that its last bubble is just above the field.
+fn conversation(bubbles: [Bubble], rows: Int, frame: Int, rate: Rate) -> Html {
+  last = bubbles.last() else return ""
+  shift = row_top(rows - 1) - padding - 22 - last.bottom
+  var in_view = List<Html>()
+  for at in bubbles.partition_point(
+    bubble => bubble.bottom + shift <= header_bottom - 20
+  )..bubbles.size {
+    in_view.push("<use href='#m{at}' y='{shift}'/>")
+  }
+
+  if frame != last.frame or frame == 0 { return "{in_view}" }
+  "<g class='settle' style='--at:{ms(rate.change_micros(frame))}ms'>{in_view}</g>"
+}
+
+// This is drawn last, so the conversation scrolls under it.
+fn header(scene: Scene) -> Html {
+  initial = unicode.upper(unicode.first_graphemes(scene.contact, 1))
+  """
+    <rect width="390" height="{header_bottom}" fill="#161618"/>
+    <path d="M0 {header_bottom}H390" stroke="#2c2c2e"/>
+    <text x="34" y="31" font-size="16" font-weight="bold">{unicode.truncate(scene.clock, 12)}</text>
+    <path d="M298 31v-4M303 31v-6M308 31v-9M313 31v-12" stroke="#fff" stroke-width="3"/>
+    <rect x="331" y="19" width="25" height="12" rx="3.5" fill="none" stroke="#8e8e93"/>
+    <rect x="333" y="21" width="13" height="8" rx="2"/>
+    <path d="M32 66 21 77 32 88" fill="none" stroke="#0a84ff" stroke-width="3" stroke-linecap="round" stroke-linejoin="round"/>
+    <circle cx="195" cy="70" r="24" fill="#7c808c"/>
+    <text x="195" y="78" font-size="23" text-anchor="middle">{initial}</text>
+    <text x="195" y="113" font-size="13" text-anchor="middle">{unicode.truncate(scene.contact, 28)}</text>
+    """
+}

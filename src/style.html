@@ -1,0 +1,11 @@
+<style>
+text { font-family: Helvetica, Arial, "Liberation Sans", sans-serif; font-kerning: none; white-space: pre }
+.during { animation: show var(--for) var(--at) }
+.from { animation: hide var(--at) }
+.settle { animation: settle 200ms var(--at) ease-out }
+.blink { animation: blink 1s var(--at) step-end var(--times) }
+@keyframes show { from, to { visibility: visible } }
+@keyframes hide { from, to { visibility: hidden } }
+@keyframes settle { from { transform: translateY(20px) } }
+@keyframes blink { 55%, to { opacity: 0 } }
+</style>

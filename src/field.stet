@@ -34,6 +34,11 @@ pub fn Field.glyphs(self) -> List<Glyph> { @before + @after }
 
 pub fn Field.text(self) -> Text { @glyphs().join("") }
 
+// The part of a word that comes just before the cursor.
+pub fn Field.word_so_far(self) -> [Glyph] {
+  @before[(@before.find_last_where(glyph => not is_wordlike(glyph)) else -1) + 1..]
+}
+
 pub fn Field.apply(edit self, action: Action) {
   claim @before == before_cursor(old @before, old @after, action)
   claim @after == after_cursor(old @before, old @after, action)

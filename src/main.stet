@@ -70,7 +70,7 @@ fn run(options: Options) {
     fail Failure { exit_code: too_late, message: lateness(late) }
   }
 
-  svg = picture.draw(script, screen.film(takes))
+  svg = picture.draw(script, screen.film(takes, script.rate))
   log = key_log.write(takes, script.rate)
   save(options.svg.path(), svg, options.log.path(), log) catch e {
     fail Failure { exit_code: not_saved, message: "{e}" }

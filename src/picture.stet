@@ -3,6 +3,7 @@ import markup
 import unicode
 import ./field { glyphs_of }
 import ./frames { Rate }
+import ./keypad
 import ./scene { Scene }
 import ./screen { Film, Message, Span, Sprite }
 import ./typeset
@@ -11,7 +12,6 @@ const style: Html = embed "style.html"
 
 const screen_width = 390
 const header_bottom = 124
-const keyboard_top = 572
 const font_size = 17
 const line_height = 22
 const padding = 8  // above and below the text, in the field and in a bubble
@@ -22,7 +22,7 @@ pub fn draw(scene: Scene, film: Film) -> Text {
   bubbles = stack_bubbles(film.messages)
   sprites = film.spans
     .sorted_by(span => layer(span.sprite))
-    .map(span => timed(span, scene.rate, draw_span(span, bubbles, scene.rate)))
+    .map(span => timed(span, scene.rate, draw_span(span, bubbles, scene)))
   shapes = bubbles.map(bubble => bubble.shape)
   svg: Html = """
     <svg xmlns="http://www.w3.org/2000/svg" viewBox="0 0 390 844" font-size="{font_size}" fill="#fff" xml:space="preserve">
@@ -30,6 +30,7 @@ pub fn draw(scene: Scene, film: Film) -> Text {
     {style}<defs>
     {shapes}</defs>
     <rect width="390" height="844" fill="#000"/>
+    {keypad.draw(scene.layout)}
     {sprites}{header(scene)}
     </svg>
 
@@ -43,6 +44,8 @@ table layer(sprite: Sprite) -> Int {
   :highlight(_, _, _) => 2
   :line(_, _, _)      => 3
   :caret(_, _)        => 4
+  :suggestion(_, _)   => 5
+  :touch(_)           => 6
 }
 
 fn ms(micros: Int) -> F64 { F64(micros) / 1000.0 }
@@ -57,21 +60,23 @@ fn timed(span: Span, rate: Rate, shape: Html) -> Html {
   "<g class='during' visibility='hidden' style='--at:{ms(start)}ms;--for:{ms(length)}ms'>{shape}</g>\n"
 }
 
-fn draw_span(span: Span, bubbles: [Bubble], rate: Rate) -> Html {
+fn draw_span(span: Span, bubbles: [Bubble], scene: Scene) -> Html {
   match span.sprite {
-    :conversation(count, rows) => conversation(bubbles[..count], rows, span.from, rate)
+    :conversation(count, rows) => conversation(bubbles[..count], rows, span.from, scene.rate)
     :input(rows, is_empty) => input(rows, is_empty)
     :highlight(row, x, width) => {
       "<rect x='{field_x(x)}' y='{row_top(row)}' width='{pixels(width)}' height='22' rx='3' fill='#0a84ff' opacity='.55'/>"
     }
     :line(row, text, width) => text_line(field_text_left, row_top(row), text, width)
-    :caret(row, x) => caret(span, row, x, rate)
+    :caret(row, x) => caret(span, row, x, scene.rate)
+    :suggestion(word, is_forced) => keypad.suggestion(word, is_forced)
+    :touch(touch) => keypad.touch(scene.layout, touch)
   }
 }
 
 fn field_x(units: Int) -> F64 { F64(field_text_left * 1000 + units * font_size) / 1000.0 }
 
-fn row_top(row: Int) -> Int { keyboard_top - 2 * padding - (row + 1) * line_height }
+fn row_top(row: Int) -> Int { keypad.top - 2 * padding - (row + 1) * line_height }
 
 // Giving the length keeps the text inside its bubble, whichever font the viewer has.
 fn text_line(left: Int, top: Int, text: Str, width: Int) -> Html {

@@ -3,7 +3,7 @@ import ./scene
 
 fn svg_of(script: Str) -> Text {
   parsed = scene.parse(script)
-  draw(parsed, screen.film(performance.perform(parsed, 1)))
+  draw(parsed, screen.film(performance.perform(parsed, 1), parsed.rate))
 }
 
 test "text from the scene can't become markup" {
@@ -28,5 +28,5 @@ test "a bubble grows to hold its lines" {
 test "only the bubbles in view are placed" {
   script = List.filled_by(100, frame => "receive {frame}: Hello?").join("\n")
   last = svg_of(script).lines().last_where(line => line.contains("<use")) else panic("no bubbles")
-  expect last.contains("#m99") and last.count("<use") == 10
+  expect last.contains("#m99") and last.count("<use") == 9
 }

@@ -1,5 +1,6 @@
 // Works out what's on the phone's screen in each frame, by replaying the strokes.
-import ./field { Field, Glyph }
+import ./field { Action, Field, Glyph }
+import ./frames { Rate }
 import ./performance { Take }
 import ./recording { Stroke }
 import ./typeset { Line, Metric, total_width }
@@ -7,6 +8,8 @@ import ./typeset { Line, Metric, total_width }
 // The room for text in the field, in typeset's units. With more lines than this, the field scrolls.
 const field_width = 16_800
 const max_rows = 5
+
+const max_suggestion = 15  // glyphs, which is more than the strip above the keys can show
 
 // Something that comes and goes. A `row` of the field is counted from the bottom, so that a line
 // moves up as the field grows. `x` and `width` are in typeset's units.
@@ -16,6 +19,10 @@ pub type Sprite =
   | highlight(row: Int, x: Int, width: Int)  // behind a word that autocorrect has swapped
   | line(row: Int, text: Text, width: Int)
   | caret(row: Int, x: Int)
+  | suggestion(word: Text, is_forced: Bool)
+  | touch(Touch)
+
+pub type Touch = key(Glyph) | backspace | slide
 
 // The sprite is seen from the frame `from`, and is gone in the frame `until`.
 pub data Span { sprite: Sprite, from: Int, until: Int? }
@@ -30,15 +37,17 @@ type Phone {
   top_line: Int = 0,
   swapped: Line? = none,               // the glyphs that autocorrect has put in
   showing: Map<Sprite, Size> = Map(),  // where each unfinished span is in the film
+  last_touch: Size? = none,
 }
 
-pub fn film(takes: [Take]) -> Film {
+pub fn film(takes: [Take], rate: Rate) -> Film {
   var phone = Phone {}
   phone.show(0)
   for played in takes {
     for at, stroke in played.recording.strokes {
       phone.apply(stroke, played.frames[at])
       phone.show(played.frames[at])
+      phone.show_touch(stroke.action, played.frames[at], rate)
     }
   }
 
@@ -76,6 +85,23 @@ fn Phone.show(edit self, frame: Int) {
   @showing = next
 }
 
+// A key stays down for a moment, or until the next one is touched.
+fn Phone.show_touch(edit self, action: Action, frame: Int, rate: Rate) {
+  (touch, ms): (Touch, Int) = match action {
+    :key(glyph) => (:key(glyph), 100)
+    :backspace => (:backspace, 100)
+    :cursor(_) => (:slide, 300)
+    :autocorrect(_, _) | :hold | :send | :receive(_) | :end => return
+  }
+
+  if @last_touch is some(at) and @film.spans[at].until is some(until) and until > frame {
+    @film.spans[at].until = frame
+  }
+
+  @last_touch = @film.spans.size
+  @film.spans.push(Span { sprite: :touch(touch), from: frame, until: frame + rate.frames_in(ms) })
+}
+
 // Scrolls the field as little as will keep the cursor in view, and lists what can then be seen.
 fn Phone.sprites(edit self) -> List<Sprite> {
   glyphs = @field.glyphs()
@@ -101,6 +127,12 @@ fn Phone.sprites(edit self) -> List<Sprite> {
     if at == cursor_line {
       sprites.push(:caret(row, total_width(metrics[line.start..cursor])))
     }
+  }
+
+  if @swapped is some(word) {
+    sprites.push(:suggestion(glyphs[word.start..word.end].join(""), true))
+  } else if not @field.word_so_far().is_empty() {
+    sprites.push(:suggestion(@field.word_so_far().first_items(max_suggestion).join(""), false))
   }
 
   sprites

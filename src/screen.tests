@@ -36,7 +36,7 @@ const quarrel = """
 
 test "each stroke shows on its own frame, and not before" (seed: u8) {
   takes = takes_of(quarrel, seed)
-  shot = film(takes)
+  shot = film(takes, Rate.standard())
   var field = Field {}
   for played in takes {
     for at, stroke in played.recording.strokes {
@@ -45,12 +45,14 @@ test "each stroke shows on its own frame, and not before" (seed: u8) {
       field.apply(stroke.action)
       expect shot.letters_at(frame) == field.text().replace(" ", "")
       expect shot.at(frame).count(sprite => sprite is :caret(_, _)) == 1
+      touches = shot.at(frame).filter(sprite => sprite is :touch(_))
+      if stroke.action is :key(glyph) { expect touches == [:touch(:key(glyph))] }
     }
   }
 }
 
 test "a bubble appears on its cued frame" {
-  shot = film(takes_of(quarrel, 1))
+  shot = film(takes_of(quarrel, 1), Rate.standard())
   expect [0, 1499, 1500].map(frame => shot.message_count_at(frame)) == [[1], [1], [2]]
   expect shot.messages.map(message => message.is_sent) == [false, true]
 }
@@ -59,15 +61,16 @@ test "a long draft scrolls to keep the cursor in view" {
   middle = " and so on".repeat(40)
   takes =
     takes_of("draft: First{middle} last\nreceive 5000: ?\ndraft: Once{middle} last\nend 6000", 1)
-  shot = film(takes)
+  shot = film(takes, Rate.standard())
   expect shot.letters_at(5000).ends_with("last") and not shot.letters_at(5000).contains("First")
   expect shot.letters_at(6000).starts_with("Once") and not shot.letters_at(6000).contains("last")
   expect shot.at(6000).has(:input(5, false)) and shot.at(6000).has(:caret(4, 2390))
 }
 
 test "a swapped word is highlighted until it's repaired" {
-  shot = film(takes_of("words: worry\ndraft: so sorry\nsend 300", 1))
+  shot = film(takes_of("words: worry\ndraft: so sorry\nsend 300", 1), Rate.standard())
   [span] = shot.spans.filter(span => span.sprite is :highlight(_, _, _)) else panic("expected one")
   expect span.sprite == :highlight(0, 1334, 2444) and shot.letters_at(span.from) == "soworry"
   expect span.until is some(frame) and shot.letters_at(frame) == "soworr"
+  expect shot.at(span.from).has(:suggestion("worry", true))
 }

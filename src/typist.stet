@@ -125,8 +125,7 @@ fn Typist.fight_autocorrect(edit self, edit recording: Recording, upcoming: [Gly
 // The size of the word that ends at the cursor, or 0 if there's none or it isn't finished.
 fn finished_word_size(field: Field, upcoming: [Glyph]) -> Size {
   if (upcoming.first() else field.after.first()) is some(next) and is_wordlike(next) { return 0 }
-  last_gap = field.before.find_last_where(glyph => not is_wordlike(glyph)) else -1
-  field.before.size - last_gap - 1
+  field.word_so_far().size
 }
 
 fn Typist.slip(edit self, upcoming: [Glyph], mood: Mood) -> List<Glyph>? {

@@ -7,6 +7,7 @@ import ./performance { TooLate }
 import ./picture
 import ./scene { ScriptError }
 import ./screen
+import ./typist { Manner }
 
 // Animates someone typing, regretting and rewriting the messages in SCENE.
 data Options {
@@ -29,6 +30,14 @@ const not_saved: u8 = 3
 fn lateness(late: TooLate) -> Text {
   "line {late.passage.line}: the typist can't get there in time for frame {late.passage.frame}. "
     + "The earliest is frame {late.earliest}"
+}
+
+// What the typist gave up to make a cue.
+table sacrifice(manner: Manner) -> Str? {
+  :natural             => none
+  :careful             => "some slips"
+  :steady              => "slips"
+  :flawless or :direct => "slips and autocorrections"
 }
 
 fn check_names_differ(options: Options) {
@@ -74,6 +83,14 @@ fn run(options: Options) {
   log = key_log.write(takes, script.rate)
   save(options.svg.path(), svg, options.log.path(), log) catch e {
     fail Failure { exit_code: not_saved, message: "{e}" }
+  }
+
+  for at, passage in script.passages {
+    if passage.drafts.size > 0 and sacrifice(takes[at].manner) is some(lost) {
+      io.print_error(
+        "hesitate: line {passage.line}: frame {passage.frame} is tight, so {lost} were left out"
+      )
+    }
   }
 }
 

@@ -56,3 +56,11 @@ test "if one file can't be made, neither is saved" with scenarios {
     expect read_file("a") is none
   })
 }
+
+test "a cue that leaves no time for mistakes gets a note" with scenarios {
+  with_tool(() => {
+    write_file("in", "receive 0: ?\ndraft: hi\nsend 13")
+    note = "hesitate: line 3: frame 13 is tight, so slips and autocorrections were left out\n"
+    expect run_command("in --svg a.svg --log a.csv") == CommandResult { stderr: note }
+  })
+}

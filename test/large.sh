@@ -1,0 +1,19 @@
+#!/bin/sh
+# Runs scenes far larger than a film needs: 200 messages, and a draft of 4,000 characters.
+set -eu
+
+awk 'BEGIN {
+  print "words: worry latte"
+  for (n = 1; n <= 200; n++) {
+    print "draft: You were late " n " times, so why should I be the one who is sorry?"
+    print "draft: I was late " n " times, so I should be the one who is sorry."
+    print "send " n * 2000
+  }
+}' > many
+"$PROGRAM" many --svg many.svg --log many.csv
+test "$(grep -c '^[0-9]*000,[0-9.]*,send,"I was late' many.csv)" = 200
+
+middle=$(awk 'BEGIN { for (n = 0; n < 400; n++) printf " and so on" }')
+printf 'draft: First%s\ndraft: Once%s again\nsend 999999999\n' "$middle" "$middle" > long
+"$PROGRAM" long --svg long.svg --log long.csv
+test "$(tail -n 1 long.csv)" = "999999999,41666666.625,send,Once$middle again,,script"

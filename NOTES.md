@@ -16,3 +16,22 @@
 5. Mistakes are believable: a slip lands on a touching key, and autocorrect only swaps in a close
    word from my list.
 6. The same scene and seed give the same take, and my scene file is never overwritten.
+
+## Other rules that a user would notice
+- Spaces at either end of a draft or a message are dropped. Tabs, line breaks, other control
+  characters and marks that change the direction of text are refused.
+- Frames count from 0 to 999,999,999, and each cue has to be later than the one before it. The frame
+  rate is from 1 to 1000, with up to three decimals.
+- There's at most one keystroke in a frame, so a very low frame rate slows the typist down.
+- The typist doesn't begin a draft until the cue above it has passed.
+- Only the first cue that can't be made is reported.
+- An empty field can't be sent. A draft that's written twice in a row makes a longer pause.
+- `contact`, `clock`, `fps` and `layout` can each be set once, and hold for the whole scene wherever
+  they stand. So does `words`, but its lines add up.
+- A word is close to another if one letter in three differs, or fewer, up to three letters, whatever
+  their case. So words of one or two letters are never swapped. Being on the list doesn't protect a word.
+- Only characters on the layout's own keys slip. Others are typed as one long press, and shift isn't
+  a keystroke in the log.
+- The field shows five lines, and then scrolls. A long contact name is cut short.
+- The picture changes a quarter of a frame before each frame begins, so that seeking to a frame is safe.
+- The log's text is exact, with nothing added to stop a spreadsheet from taking `=` for a formula.

@@ -41,6 +41,7 @@ pub fn perform(scene: Scene, seed: Int) -> List<Take> {
   var takes = List<Take>(), start = Field {}, previous = -1
   var autocorrect = Autocorrect(scene.words)
   for at, passage in scene.passages {
+    // The takes so far are a performance of the passages so far.
     invariant performs(takes, scene.passages[..at])
     invariant start == if at == 0 { Field {} } else { takes[at - 1].recording.field }
     invariant previous == if at == 0 { -1 } else { scene.passages[at - 1].frame }

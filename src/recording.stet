@@ -72,12 +72,7 @@ pub fn Recording.type_out(edit self, glyphs: [Glyph], reason: Reason) {
   claim @field.before == old @field.before + glyphs
   claim @field.after == old @field.after and @only_edited_since(old self)
 
-  for at, glyph in glyphs {
-    invariant @field.before == old @field.before + glyphs[..at]
-    invariant @field.after == old @field.after and @only_edited_since(old self)
-
-    @add(:key(glyph), reason)
-  }
+  for glyph in glyphs { @add(:key(glyph), reason) }
 }
 
 // Backspaces until what's before the cursor is the beginning of `wanted`, and no further.
@@ -88,7 +83,6 @@ pub fn Recording.erase_toward(edit self, wanted: [Glyph], reason: Reason) {
   kept = wanted.common_prefix(@field.before).size
   while @field.before.size > kept {
     invariant kept <= @field.before.size and @field.before[..kept] == wanted[..kept]
-    invariant @field.after == old @field.after and @only_edited_since(old self)
 
     @add(:backspace, reason)
   }
@@ -114,8 +108,6 @@ pub fn Recording.glide_to(edit self, position: Size) {
 
   for steps_left in reverse 1..glide_steps + 1 {
     invariant @field.before + @field.after == old @field.before + old @field.after
-    invariant @only_edited_since(old self)
-    invariant if steps_left == 1 { @field.before.size == position }
 
     distance = position - @field.before.size
 

@@ -28,7 +28,6 @@ pub fn fit(gaps: [Gap], previous: Int, cue: Int) -> List<Int>? {
   for at, length in lengths {
     invariant frames.size == at and frame == start + lengths[..at].sum()
     invariant if at > 0 { frames[0] == start + lengths[0] and frames[at - 1] == frame }
-    invariant every i in 1..at { frames[i] - frames[i - 1] == lengths[i] }
 
     frame += length
     frames.push(frame)

@@ -91,7 +91,6 @@ fn end_of_line(glyphs: [Metric], start: Size, limit: Int) -> Size {
   var width = 0, last_break = start
   for at in start..glyphs.size {
     invariant width == total_width(glyphs[start..at]) and width <= limit + space
-    invariant start <= last_break <= at and total_width(glyphs[start..last_break]) <= limit + space
 
     glyph = glyphs[at]
     width += glyph.width

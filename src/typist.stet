@@ -53,8 +53,6 @@ pub fn Typist.play(edit self, start: Field, passage: Passage) -> Recording {
   for at, draft in passage.drafts {
     invariant recording.start == start and recording.sent().size == 0
     invariant recording.drafts() == passage.drafts[..at].map(done => done.glyphs)
-    invariant recording.field.before + recording.field.after
-      == if at == 0 { start.before + start.after } else { passage.drafts[at - 1].glyphs }
 
     @revise(edit recording, draft)
     recording.add(:hold, :script)
@@ -70,8 +68,6 @@ fn Typist.revise(edit self, edit recording: Recording, draft: Draft) {
 
   patience = if @manner.is_direct { direct_patience } else { draft.mood.patience }
   for step in revision.plan(recording.field, draft.glyphs, patience) {
-    invariant recording.only_edited_since(old recording)
-
     @rewrite(edit recording, step.spared, draft.glyphs[..step.finished], draft.mood)
   }
 
@@ -89,8 +85,8 @@ fn Typist.rewrite(edit self, edit recording: Recording, spared: Size, wanted: [G
   recording.glide_to(recording.field.before.size + recording.field.after.size - spared)
   recording.erase_toward(wanted, :script)
   for at in recording.field.before.size..wanted.size {
+    // Every mistake is repaired before the next glyph is typed.
     invariant recording.field.before == wanted[..at] and recording.field.after.size == spared
-    invariant recording.only_edited_since(old recording)
 
     if @slip(wanted[at..], mood) is some(typed) {
       recording.type_out(typed, :slip)

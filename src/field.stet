@@ -40,6 +40,7 @@ pub fn Field.word_so_far(self) -> [Glyph] {
 }
 
 pub fn Field.apply(edit self, action: Action) {
+  claim is_possible(old @before, old @after, action)  // Any other action panics.
   claim @before == before_cursor(old @before, old @after, action)
   claim @after == after_cursor(old @before, old @after, action)
 
@@ -59,21 +60,35 @@ pub fn Field.apply(edit self, action: Action) {
   }
 }
 
+// Whether README.md gives the action a meaning in this field.
+pub spec fn is_possible(before: [Glyph], after: [Glyph], action: Action) -> Bool {
+  match action {
+    :backspace => before.size > 0
+    :cursor(position) => position <= before.size + after.size
+    :autocorrect(replaced, _) => replaced <= before.size
+    :key(_) | :hold | :send | :receive(_) | :end => true
+  }
+}
+
 // These two say what an action means, for the claims about replaying.
 pub spec fn before_cursor(before: [Glyph], after: [Glyph], action: Action) -> [Glyph] {
+  require is_possible(before, after, action)
+
   match action {
     :key(glyph) => before + [glyph]
-    :backspace => before[..max(before.size - 1, 0)]
-    :cursor(position) => (before + after)[..min(position, before.size + after.size)]
-    :autocorrect(replaced, word) => before[..max(before.size - replaced, 0)] + word
+    :backspace => before[..before.size - 1]
+    :cursor(position) => (before + after)[..position]
+    :autocorrect(replaced, word) => before[..before.size - replaced] + word
     :send => []
     :hold | :receive(_) | :end => before
   }
 }
 
 pub spec fn after_cursor(before: [Glyph], after: [Glyph], action: Action) -> [Glyph] {
+  require is_possible(before, after, action)
+
   match action {
-    :cursor(position) => (before + after)[min(position, before.size + after.size)..]
+    :cursor(position) => (before + after)[position..]
     :send => []
     else => after
   }

@@ -27,6 +27,10 @@ fn replayed(log: Str) -> List<Text> {
       else => 0
     }
 
+    expect 0 <= removed <= cursor
+    if event is "draft" | "send" { expect text == typed.join("") }
+    if event == "key" { expect unicode.grapheme_count(text) == 1 }
+
     typed.remove_range(cursor - removed, cursor)
     cursor -= removed
     match event {
@@ -46,6 +50,8 @@ fn replayed(log: Str) -> List<Text> {
       "end" => seen.push("end {frame}")
       else => expect event == "backspace"
     }
+
+    expect 0 <= cursor <= typed.size
   }
 
   seen

@@ -1,40 +1,60 @@
 // A list of strokes, kept beside the field that they lead to. All typing goes through a Recording,
 // so what's proved here about the field is also true of a replay of the strokes.
-import ./field { Action, Field, Glyph, after_cursor, before_cursor }
+import ./field { Action, Field, Glyph, after_cursor, before_cursor, is_possible }
 
 // Why a stroke was made. Keys that are typed before a mistake is noticed share its reason.
 pub type Reason = script | slip | autocorrect | repair
 
 pub data Stroke { action: Action, reason: Reason }
 
-// What someone sees who replays strokes: the field, each draft held, and each message sent.
+// What someone sees who replays strokes: the field, each draft held, each message sent, and each
+// cue of any kind. A replay gets stuck at a stroke that has no meaning, such as a backspace with
+// nothing to remove.
 pub spec data Replay {
+  is_stuck: Bool,
   before: List<Glyph>,
   after: List<Glyph>,
   drafts: List<List<Glyph>>,
   sent: List<List<Glyph>>,
+  cues: List<Action>,
 }
 
 pub spec fn replay(start: Field, strokes: [Stroke]) -> Replay {
   if strokes.size == 0 {
-    return Replay { before: start.before, after: start.after, drafts: [], sent: [] }
+    return Replay {
+      is_stuck: false,
+      before: start.before,
+      after: start.after,
+      drafts: [],
+      sent: [],
+      cues: [],
+    }
   }
 
   seen = replay(start, strokes[..strokes.size - 1])
   action = strokes[strokes.size - 1].action
+  if seen.is_stuck or not is_possible(seen.before, seen.after, action) {
+    return Replay { ..seen, is_stuck: true }
+  }
+
   Replay {
+    is_stuck: false,
     before: before_cursor(seen.before, seen.after, action),
     after: after_cursor(seen.before, seen.after, action),
     drafts: if action is :hold { seen.drafts + [seen.before + seen.after] } else { seen.drafts },
     sent: if action is :send { seen.sent + [seen.before + seen.after] } else { seen.sent },
+    cues: if is_cue(action) { seen.cues + [action] } else { seen.cues },
   }
 }
+
+spec fn is_cue(action: Action) -> Bool { action is :send | :receive(_) | :end }
 
 pub type Recording {
   pub readonly start: Field,
   pub readonly strokes: List<Stroke> = [],
   pub readonly field: Field,
 }
+  claim not replay(@start, @strokes).is_stuck
   claim @field.before == replay(@start, @strokes).before
   claim @field.after == replay(@start, @strokes).after
 
@@ -42,19 +62,25 @@ pub spec fn Recording.drafts(self) -> [List<Glyph>] { replay(@start, @strokes).d
 
 pub spec fn Recording.sent(self) -> [List<Glyph>] { replay(@start, @strokes).sent }
 
-// No draft was held and nothing was sent between `earlier` and now.
+pub spec fn Recording.cues(self) -> [Action] { replay(@start, @strokes).cues }
+
+// No draft was held and no cue came between `earlier` and now.
 pub spec fn Recording.only_edited_since(self, earlier: Recording) -> Bool {
-  @start == earlier.start and @drafts() == earlier.drafts() and @sent() == earlier.sent()
+  @start == earlier.start
+    and @drafts() == earlier.drafts()
+    and @sent() == earlier.sent()
+    and @cues() == earlier.cues()
 }
 
 pub fn Recording.new(start: Field) -> Recording {
   claim result.start == start and result.field == start
-  claim result.drafts().size == 0 and result.sent().size == 0
+  claim result.drafts().size == 0 and result.sent().size == 0 and result.cues().size == 0
 
   Recording { start, field: start }
 }
 
 pub fn Recording.add(edit self, action: Action, reason: Reason) {
+  proved require is_possible(@field.before, @field.after, action)
   spec shown = old @field.before + old @field.after
   claim @start == old @start
   claim @strokes == old @strokes + [Stroke { action, reason }]
@@ -63,6 +89,7 @@ pub fn Recording.add(edit self, action: Action, reason: Reason) {
   claim @drafts()
     == if action is :hold { (old self).drafts() + [shown] } else { (old self).drafts() }
   claim @sent() == if action is :send { (old self).sent() + [shown] } else { (old self).sent() }
+  claim @cues() == if is_cue(action) { (old self).cues() + [action] } else { (old self).cues() }
 
   @field.apply(action)
   @strokes.push(Stroke { action, reason })

@@ -32,12 +32,13 @@ pub spec fn last_draft(start: Field, passage: Passage) -> [Glyph] {
   if count == 0 { start.before + start.after } else { passage.drafts[count - 1].glyphs }
 }
 
-// Replaying the recording shows the passage's drafts and no others. If the cue is to send, it sends
-// the last draft, and otherwise it leaves that in the field.
+// Replaying the recording shows the passage's drafts and its cue, and no others. If the cue is to
+// send, it sends the last draft, and otherwise it leaves that in the field.
 pub spec fn follows_script(recording: Recording, passage: Passage) -> Bool {
   message = last_draft(recording.start, passage)
   left = recording.field.before + recording.field.after
   recording.drafts() == passage.drafts.map(draft => draft.glyphs)
+    and recording.cues() == [passage.cue.action()]
     and if passage.cue is :send {
       recording.sent() == [message] and left.size == 0
     } else {
@@ -51,7 +52,7 @@ pub fn Typist.play(edit self, start: Field, passage: Passage) -> Recording {
 
   var recording = Recording(start)
   for at, draft in passage.drafts {
-    invariant recording.start == start and recording.sent().size == 0
+    invariant recording.start == start and recording.sent().size == 0 and recording.cues().size == 0
     invariant recording.drafts() == passage.drafts[..at].map(done => done.glyphs)
 
     @revise(edit recording, draft)

@@ -40,6 +40,11 @@ When a cue is tight, the typist hurries, and then leaves out mistakes, which the
 If that isn't enough, it saves nothing, names the earliest frame that would do, and exits with 1.
 It exits with 2 for a mistake in the scene or the options, and with 3 if it can't save.
 
+At top speed a key takes 85 ms when `calm`, 80 when `nervous`, 125 when `sad` or `tipsy`, and 50 when
+`angry`. Starting on a draft takes three times that, and sending, or switching between typing,
+erasing and moving, twice. A held backspace or a sliding cursor takes half. Each is rounded to whole
+frames, at least one, and finishing a draft takes one frame.
+
 ## The log
 
 It's CSV, with the columns `frame`, `seconds`, `event`, `text`, `number` and `reason`. To replay it,

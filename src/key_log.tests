@@ -1,8 +1,7 @@
 // Replays the log as a reader of README.md would, with none of the program's own editing code.
 import unicode
-import ./keyboard { Named }
-import ./mood { Mood }
 import ./performance
+import ./samples { Sample }
 import ./scene
 
 fn log_of(script: Str, seed: Int) -> Text {
@@ -72,57 +71,9 @@ test "the log of a message typed at top speed" {
     """
 }
 
-table Piece | text: Str {
-  i         | "I"
-  sorry     | " sorry"
-  capital   | " Late"
-  longer    | " it was never my fault"
-  ending    | "ed"
-  marks     | "\",=<"
-  accent    | " cafe\u{301}"
-  emoji     | "👩🏽‍🚀"
-  wide      | "ごめん"
-}
-
-type Line = draft(List<Piece>) | mood(Mood) | send(spare: u8) | receive(spare: u8)
-
-// Each cue that the command refuses is moved to the frame that it suggests, or a little later.
 test "replaying the log gives every draft in order, and each message on its frame" (
-  lines: List<Line>,
-  layout: Named,
-  seed: Int,
+  sample: Sample,
 ) {
-  var script = "layout: {layout.name}\nwords: worry latte nerve faulty\n"
-  var expected = List<Text>(), draft = "", frame = 0
-  for line in lines.first_items(16) + [Line.receive(255)] {
-    match line {
-      :mood(mood) => script += "mood: {mood.name}\n"
-      :draft(pieces) => {
-        draft = pieces.first_items(12).map(piece => "{piece.text}").join("").trim()
-        script += "draft: {draft}\n"
-        expected.push("draft: {draft}")
-      }
-      :send(spare) => if not draft.is_empty() {
-        frame = workable_frame(script, "send", "", frame, spare, seed)
-        script += "send {frame}\n"
-        expected.push("send {frame}: {draft}")
-        draft = ""
-      }
-      :receive(spare) => {
-        frame = workable_frame(script, "receive", ": ?", frame, spare, seed)
-        script += "receive {frame}: ?\n"
-        expected.push("receive {frame}: ?")
-      }
-    }
-  }
-
-  expect replayed(log_of(script, seed)) == expected
-}
-
-fn workable_frame(script: Str, cue: Str, rest: Str, previous: Int, spare: Int, seed: Int) -> Int {
-  _ = log_of("{script}{cue} {previous + 1}{rest}", seed) catch performance.TooLate(late) {
-    return late.earliest + spare * spare / 16
-  }
-
-  previous + 1
+  staged = sample.stage()
+  expect replayed(log_of(staged.script, sample.seed)) == staged.story
 }

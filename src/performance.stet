@@ -2,9 +2,12 @@
 import random { Rng }
 import ./autocorrect { Autocorrect }
 import ./field { Field }
+import ./frames { Rate }
+import ./keyboard { Layout }
+import ./mood { Mood }
 import ./recording { Recording }
-import ./rhythm
-import ./scene { Passage, Scene }
+import ./rhythm { rushed_frames, rushed_gap }
+import ./scene { Cue, Draft, Passage, Scene }
 import ./schedule { Gap }
 import ./typist { Manner, Typist, follows_script }
 
@@ -12,7 +15,8 @@ import ./typist { Manner, Typist, follows_script }
 pub data Take { recording: Recording, frames: List<Int>, manner: Manner }
 
 // The typist can't make the passage's cue, and `earliest` is the first frame that would do.
-pub data TooLate { passage: Passage, earliest: Int }
+// `done` has the takes of the passages before it.
+pub data TooLate { passage: Passage, earliest: Int, done: ProofOnly<List<Take>> }
 
 // Each stroke has a frame of its own after `previous`, and the last is the cue, on its frame.
 spec fn is_on_time(played: Take, passage: Passage, previous: Int) -> Bool {
@@ -24,31 +28,97 @@ spec fn is_on_time(played: Take, passage: Passage, previous: Int) -> Bool {
     and every at in 1..frames.size { frames[at - 1] < frames[at] }
 }
 
-// There's a take for each passage, and each picks up the field and the time from the one before.
-spec fn performs(takes: [Take], passages: [Passage]) -> Bool {
-  takes.size == passages.size and every at in 0..takes.size {
-    start = if at == 0 { Field {} } else { takes[at - 1].recording.field }
-    previous = if at == 0 { -1 } else { passages[at - 1].frame }
-    takes[at].recording.start == start
-      and follows_script(takes[at].recording, passages[at])
-      and is_on_time(takes[at], passages[at], previous)
+// No cue is made by typing faster than the mood allows.
+spec fn is_within_top_speed(played: Take, passage: Passage, previous: Int, rate: Rate) -> Bool {
+  strokes = played.recording.strokes
+  played.frames.size == strokes.size and every at in 0..strokes.size {
+    since = if at == 0 { previous } else { played.frames[at - 1] }
+    played.frames[at] - since >= rushed_gap(strokes, at, passage.drafts, passage.mood, rate)
+  }
+}
+
+spec fn is_take_of(
+  played: Take,
+  passage: Passage,
+  start: Field,
+  previous: Int,
+  rate: Rate,
+) -> Bool {
+  played.recording.start == start
+    and follows_script(played.recording, passage.drafts, passage.cue)
+    and is_on_time(played, passage, previous)
+    and is_within_top_speed(played, passage, previous, rate)
+}
+
+// Each passage picks up the field and the time from the one before.
+spec fn field_before(takes: [Take], at: Int) -> Field {
+  require 0 <= at <= takes.size
+
+  if at == 0 { Field {} } else { takes[at - 1].recording.field }
+}
+
+spec fn frame_before(scene: Scene, at: Int) -> Int {
+  require 0 <= at <= scene.passages.size
+
+  if at == 0 { -1 } else { scene.passages[at - 1].frame }
+}
+
+// The takes are those of the scene's first passages.
+spec fn performs(takes: [Take], scene: Scene) -> Bool {
+  takes.size <= scene.passages.size and every at in 0..takes.size {
+    is_take_of(
+      takes[at],
+      scene.passages[at],
+      field_before(takes, at),
+      frame_before(scene, at),
+      scene.rate,
+    )
   }
 }
 
 pub fn perform(scene: Scene, seed: Int) -> List<Take> {
-  claim if succeeds { performs(result, scene.passages) }
+  claim if succeeds {
+    result.size == scene.passages.size and performs(result, scene)
+  }
+
+  // A scene is only refused for a cue that comes before the frame that's named, and that frame is
+  // when the typist would get there from the cues before it, all of which were made.
+  claim if fails TooLate(late) {
+    at = late.done.size
+    performs(late.done, scene)
+      and scene.passages.get(at) == late.passage
+      and late.passage.frame < late.earliest
+      and late.earliest
+        == frame_before(scene, at) + frames_needed(
+          scene.layout,
+          scene.rate,
+          field_before(late.done, at),
+          late.passage.drafts,
+          late.passage.cue,
+          late.passage.mood,
+        )
+  }
 
   var takes = List<Take>(), start = Field {}, previous = -1
   var autocorrect = Autocorrect(scene.words)
   for at, passage in scene.passages {
     // The takes so far are a performance of the passages so far.
-    invariant performs(takes, scene.passages[..at])
-    invariant start == if at == 0 { Field {} } else { takes[at - 1].recording.field }
-    invariant previous == if at == 0 { -1 } else { scene.passages[at - 1].frame }
+    invariant takes.size == at and performs(takes, scene)
+    invariant start == field_before(takes, at) and previous == frame_before(scene, at)
 
     // Each passage has its own random numbers, so that a change to one leaves the others alone.
     var rng = random.stream(seed, at)
-    played = perform_passage(scene, passage, start, previous, edit autocorrect, edit rng)
+    played = perform_passage(
+      scene,
+      passage,
+      start,
+      previous,
+      edit autocorrect,
+      edit rng,
+    ) catch late {
+      fail TooLate { passage, earliest: late.earliest, done: proof_only(takes) }
+    }
+
     start = played.recording.field
     previous = passage.frame
     takes.push(played)
@@ -56,6 +126,8 @@ pub fn perform(scene: Scene, seed: Int) -> List<Take> {
 
   takes
 }
+
+data NoTime { earliest: Int }
 
 // Plays the passage in the first manner that makes its cue.
 fn perform_passage(
@@ -66,28 +138,72 @@ fn perform_passage(
   edit autocorrect: Autocorrect,
   edit rng: Rng,
 ) -> Take {
-  claim if succeeds {
-    result.recording.start == start
-      and follows_script(result.recording, passage)
-      and is_on_time(result, passage, previous)
-  }
+  spec needed =
+    frames_needed(scene.layout, scene.rate, start, passage.drafts, passage.cue, passage.mood)
+  claim fails == (passage.frame < previous + needed)
+  claim if fails NoTime(late) { late.earliest == previous + needed }
+  claim if succeeds { is_take_of(result, passage, start, previous, scene.rate) }
 
-  var earliest = Int.max_value()
-  for manner in Manner.all {
+  Passage { drafts, cue, mood, .. } = passage
+  earliest = previous + frames_needed(scene.layout, scene.rate, start, drafts, cue, mood)
+  if passage.frame < earliest { fail NoTime { earliest } }
+
+  for at, manner in Manner.all {
+    // The cue is made by one of the manners that are still to be tried.
+    invariant at <= Int(Manner.flawless)
+      or (at == Int(Manner.direct)
+        and previous + rushed_frames(
+          rehearse(:direct, scene.layout, start, drafts, cue).strokes,
+          drafts,
+          mood,
+          scene.rate,
+        ) <= passage.frame)
+
     var attempt = Typist { manner, layout: scene.layout, autocorrect, rng: random.new(rng.next()) }
-    recording = attempt.play(start, passage)
-    gaps = rhythm.gaps(recording.strokes, passage, scene.rate, edit rng)
+    recording = if manner.makes_mistakes() {
+      attempt.play(start, drafts, cue)
+    } else {
+      rehearse(manner, scene.layout, start, drafts, cue)
+    }
+
+    gaps = rhythm.gaps(recording.strokes, drafts, mood, scene.rate, edit rng)
     if manner.makes_mistakes() and brisk_frames(gaps) > passage.frame - previous { continue }
     if schedule.fit(gaps, previous, passage.frame) is some(frames) {
       autocorrect = attempt.autocorrect
       return Take { recording, frames, manner }
     }
-
-    earliest = min(earliest, previous + gaps.sum(gap => gap.least))
   }
 
-  fail TooLate { passage, earliest }
+  // This is proved never to be reached. A panic in its place would need no proof.
+  fail NoTime { earliest }
 }
 
 // At top speed the typing looks mechanical, so mistakes are only kept if they fit at this pace.
 fn brisk_frames(gaps: [Gap]) -> Int { gaps.sum(gap => 2 * gap.least + gap.usual) / 3 }
+
+// The frames from one cue to the next at top speed, with no mistakes. It isn't given the seed or
+// the cue's frame, so the frame that a refusal names will do whatever they are.
+fn frames_needed(
+  layout: Layout,
+  rate: Rate,
+  start: Field,
+  drafts: [Draft],
+  cue: Cue,
+  mood: Mood,
+) -> Int {
+  flawless = rehearse(:flawless, layout, start, drafts, cue)
+  direct = rehearse(:direct, layout, start, drafts, cue)
+  min(
+    rhythm.fewest_frames(flawless.strokes, drafts, mood, rate),
+    rhythm.fewest_frames(direct.strokes, drafts, mood, rate),
+  )
+}
+
+// Plays in a manner that makes no mistakes, and so needs neither the seed nor the word list.
+fn rehearse(manner: Manner, layout: Layout, start: Field, drafts: [Draft], cue: Cue) -> Recording {
+  claim result.start == start and follows_script(result, drafts, cue)
+  claim result.strokes.last()?.action == cue.action()
+
+  var typist = Typist { manner, layout, autocorrect: Autocorrect([]), rng: random.new(0) }
+  typist.play(start, drafts, cue)
+}

@@ -1,12 +1,12 @@
-import ./mood { Mood }
+import unicode
+import ./samples { Fps, Piece, Sample, phrase, refusal }
 import ./scene
 
 fn takes_of(script: Str, seed: Int = 1) -> List<Take> { perform(scene.parse(script), seed) }
 
 // The frame that the command suggests when the script's last cue is too early.
 fn earliest_frame(script: Str, seed: Int = 1) -> Int {
-  _ = takes_of(script, seed) catch TooLate(late) { return late.earliest }
-  panic("the typist made it")
+  refusal(script, seed) else panic("the typist made it")
 }
 
 fn Take.duration(self) -> Int { @frames[@frames.size - 1] - @frames[0] }
@@ -18,6 +18,72 @@ test "the earliest frame can be made, and the one before it can't" (mood: Mood, 
   earliest = earliest_frame("{script} 1")
   expect takes_of("{script} {earliest}", seed)[1].frames.last() == earliest
   expect earliest_frame("{script} {earliest - 1}", seed) == earliest
+}
+
+test "after any scene, the frame that's named is the first that works, whatever the seed" (
+  sample: Sample,
+  drafts: [List<Piece>; 2],
+  seed: Int,
+  spare: u16,
+) {
+  staged = sample.stage()
+  script = "{staged.script}draft: {phrase(drafts[0])}\ndraft: {phrase(drafts[1])}?\nsend"
+  earliest = earliest_frame("{script} {staged.frame + 1}", sample.seed)
+  expect refusal("{script} {earliest - 1}", seed) == earliest
+  expect refusal("{script} {earliest}", seed) is none
+  expect refusal("{script} {earliest + spare}", seed) is none
+}
+
+// The proofs take the top speed from the code. These are the figures that README.md gives.
+table top_speed_ms(mood: Mood) -> Int {
+  :calm          => 85
+  :nervous       => 80
+  :sad or :tipsy => 125
+  :angry         => 50
+}
+
+// The frames that so many half keystrokes take at top speed.
+fn halves(count: Int, mood: Mood, fps: Fps) -> Int {
+  ms = top_speed_ms(mood) * count / 2
+  max((ms * fps.thousandths + 500_000) / 1_000_000, 1)
+}
+
+test "the earliest frame for typing, deleting and typing again is what README.md works out to" (
+  first: List<Piece>,
+  second: List<Piece>,
+  moods: [Mood; 4],
+  fps: Fps,
+) {
+  [typing, deleting, retyping, sending] = moods
+  (regretted, sent) = ("{phrase(first)}!", "{phrase(second)}?")
+  script = """
+    fps: {fps.text}
+    mood: {typing.name}
+    draft: {regretted}
+    mood: {deleting.name}
+    draft:
+    mood: {retyping.name}
+    draft: {sent}
+    mood: {sending.name}
+    send 0
+    """
+  run = [(regretted, typing, 2), (regretted, deleting, 1), (sent, retyping, 2)]
+  drafting = run.sum(((text, mood, pace)) => {
+    halves(6, mood, fps) + (unicode.grapheme_count(text) - 1) * halves(pace, mood, fps) + 1
+  })
+
+  expect earliest_frame(script) == drafting + halves(4, sending, fps) - 1
+}
+
+test "a cue isn't refused if there's time to delete the draft and type the next afresh" (
+  first: List<Piece>,
+  second: List<Piece>,
+  mood: Mood,
+  fps: Fps,
+) {
+  start = "fps: {fps.text}\nmood: {mood.name}\ndraft: {phrase(first)}\nreceive 500000: ?\n"
+  ending = "draft: {phrase(second)}?\nsend 500001"
+  expect earliest_frame("{start}{ending}") <= earliest_frame("{start}draft:\n{ending}")
 }
 
 test "top speed is two frames a key for a nervous typist at 24 fps" {

@@ -3,7 +3,7 @@ import random { Rng }
 import ./frames { Rate }
 import ./mood { Mood }
 import ./recording { Stroke }
-import ./scene { Passage }
+import ./scene { Draft }
 import ./schedule { Gap }
 
 // What goes on before a stroke. `rush` is a percentage of the mood's `rush_ms`, and `stretch` is
@@ -51,13 +51,49 @@ fn beat_between(previous: Stroke?, stroke: Stroke) -> Beat {
   }
 }
 
-// The gap before each of a passage's strokes. Its `least` doesn't depend on `rng`.
-pub fn gaps(strokes: [Stroke], passage: Passage, rate: Rate, edit rng: Rng) -> List<Gap> {
+// The frames before the stroke `at` when the typist is at top speed. A stroke is made in the mood
+// of the draft that it leads to, or after the last draft, in the mood of the cue.
+pub spec fn rushed_gap(
+  strokes: [Stroke],
+  at: Int,
+  drafts: [Draft],
+  cue_mood: Mood,
+  rate: Rate,
+) -> Int {
+  require 0 <= at < strokes.size
+
+  mood = drafts.get(strokes[..at].count(stroke => stroke.action is :hold))?.mood else cue_mood
+  rate.frames_in(mood.rush_ms * beat_between(strokes.get(at - 1), strokes[at]).rush / 100)
+}
+
+pub spec fn rushed_frames(strokes: [Stroke], drafts: [Draft], cue_mood: Mood, rate: Rate) -> Int {
+  range_list(0, strokes.size).sum(at => rushed_gap(strokes, at, drafts, cue_mood, rate))
+}
+
+// The gap before each of a passage's strokes.
+pub fn gaps(
+  strokes: [Stroke],
+  drafts: [Draft],
+  cue_mood: Mood,
+  rate: Rate,
+  edit rng: Rng,
+) -> List<Gap> {
   claim result.size == strokes.size
+
+  // Luck has no part in the top speed.
+  claim result.sum(gap => gap.least) == rushed_frames(strokes, drafts, cue_mood, rate)
+  claim every at in 0..strokes.size {
+    result[at].least == rushed_gap(strokes, at, drafts, cue_mood, rate)
+  }
 
   var found = List<Gap>(), drafts_done = 0
   for at, stroke in strokes {
-    mood = passage.drafts.get(drafts_done)?.mood else passage.mood
+    invariant found.size == at and drafts_done == strokes[..at].count(done => done.action is :hold)
+    invariant every i in 0..at {
+      found[i].least == rushed_gap(strokes, i, drafts, cue_mood, rate)
+    }
+
+    mood = drafts.get(drafts_done)?.mood else cue_mood
     beat = beat_between(strokes.get(at - 1), stroke)
     percent = 100 + rng.between(-mood.unevenness, mood.unevenness)
     least = rate.frames_in(mood.rush_ms * beat.rush / 100)
@@ -67,4 +103,12 @@ pub fn gaps(strokes: [Stroke], passage: Passage, rate: Rate, edit rng: Rng) -> L
   }
 
   found
+}
+
+// How long a passage's strokes take at top speed.
+pub fn fewest_frames(strokes: [Stroke], drafts: [Draft], cue_mood: Mood, rate: Rate) -> Int {
+  claim result == rushed_frames(strokes, drafts, cue_mood, rate)
+
+  var rng = random.new(0)
+  gaps(strokes, drafts, cue_mood, rate, edit rng).sum(gap => gap.least)
 }

@@ -6,7 +6,7 @@ import ./keyboard { Layout }
 import ./mood { Mood }
 import ./recording { Recording }
 import ./revision
-import ./scene { Draft, Passage }
+import ./scene { Cue, Draft }
 import ./slips
 
 // The ways to play a passage, from the one that's best to watch to the one that's quickest.
@@ -26,40 +26,39 @@ pub data Typist { manner: Manner, layout: read Layout, autocorrect: Autocorrect,
 // A direct typist moves the cursor whenever that's quicker than retyping, whatever the mood.
 const direct_patience = 2
 
-// What's in the field when the passage's cue comes.
-pub spec fn last_draft(start: Field, passage: Passage) -> [Glyph] {
-  count = passage.drafts.size
-  if count == 0 { start.before + start.after } else { passage.drafts[count - 1].glyphs }
+// What's in the field when the cue after `drafts` comes.
+pub spec fn last_draft(start: Field, drafts: [Draft]) -> [Glyph] {
+  if drafts.size == 0 { start.before + start.after } else { drafts[drafts.size - 1].glyphs }
 }
 
-// Replaying the recording shows the passage's drafts and its cue, and no others. If the cue is to
-// send, it sends the last draft, and otherwise it leaves that in the field.
-pub spec fn follows_script(recording: Recording, passage: Passage) -> Bool {
-  message = last_draft(recording.start, passage)
+// Replaying the recording shows the drafts and the cue, and no others. If the cue is to send, it
+// sends the last draft, and otherwise it leaves that in the field.
+pub spec fn follows_script(recording: Recording, drafts: [Draft], cue: Cue) -> Bool {
+  message = last_draft(recording.start, drafts)
   left = recording.field.before + recording.field.after
-  recording.drafts() == passage.drafts.map(draft => draft.glyphs)
-    and recording.cues() == [passage.cue.action()]
-    and if passage.cue is :send {
+  recording.drafts() == drafts.map(draft => draft.glyphs)
+    and recording.cues() == [cue.action()]
+    and if cue is :send {
       recording.sent() == [message] and left.size == 0
     } else {
       recording.sent().size == 0 and left == message
     }
 }
 
-pub fn Typist.play(edit self, start: Field, passage: Passage) -> Recording {
-  claim result.start == start and follows_script(result, passage)
-  claim result.strokes.last()?.action == passage.cue.action()
+pub fn Typist.play(edit self, start: Field, drafts: [Draft], cue: Cue) -> Recording {
+  claim result.start == start and follows_script(result, drafts, cue)
+  claim result.strokes.last()?.action == cue.action()
 
   var recording = Recording(start)
-  for at, draft in passage.drafts {
+  for at, draft in drafts {
     invariant recording.start == start and recording.sent().size == 0 and recording.cues().size == 0
-    invariant recording.drafts() == passage.drafts[..at].map(done => done.glyphs)
+    invariant recording.drafts() == drafts[..at].map(done => done.glyphs)
 
     @revise(edit recording, draft)
     recording.add(:hold, :script)
   }
 
-  recording.add(passage.cue.action(), :script)
+  recording.add(cue.action(), :script)
   recording
 }
 

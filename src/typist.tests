@@ -10,7 +10,8 @@ fn strokes_of(script: Str, manner: Manner, seed: Int) -> List<Stroke> {
     rng: random.new(seed),
   }
 
-  typist.play(Field {}, parsed.passages[0]).strokes
+  passage = parsed.passages[0]
+  typist.play(Field {}, passage.drafts, passage.cue).strokes
 }
 
 // A letter for each key, < for a backspace, [n] for the cursor, / for a draft and ! for the cue.

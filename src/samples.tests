@@ -1,0 +1,82 @@
+// Generated scenes, for the tests of several modules.
+import ./keyboard { Named }
+import ./mood { Mood }
+import ./performance { TooLate }
+import ./scene
+
+pub table Piece | text: Str {
+  i             | "I"
+  sorry         | " sorry"
+  capital       | " Late"
+  longer        | " it was never my fault"
+  ending        | "ed"
+  marks         | "\",=<"
+  accent        | " cafe\u{301}"
+  emoji         | "👩🏽‍🚀"
+  wide          | "ごめん"
+}
+
+pub fn phrase(pieces: [Piece]) -> Text {
+  pieces.first_items(12).map(piece => "{piece.text}").join("").trim()
+}
+
+pub table Fps | text: Str | thousandths: Int {
+  film        | "24"      | 24_000
+  slowest     | "1"       | 1_000
+  video       | "59.94"   | 59_940
+  fastest     | "1000"    | 1_000_000
+}
+
+pub type Line = draft(List<Piece>) | mood(Mood) | send(spare: u8) | receive(spare: u8)
+
+pub data Sample { lines: List<Line>, layout: Named, fps: Fps, seed: Int }
+
+// A scene that the command accepts. `story` has its drafts and cues, with the text of each send.
+// `frame` is the last cue's, and `draft` is what that leaves in the field.
+pub data Staged { script: Text, story: List<Text> = [], frame: Int = -1, draft: Text = "" }
+
+// Each cue is put on the earliest frame that the command allows, or somewhat later.
+pub fn Sample.stage(self) -> Staged {
+  var staged = Staged {
+    script: "layout: {@layout.name}\nfps: {@fps.text}\nwords: worry latte nerve faulty\n",
+  }
+
+  for line in @lines.first_items(16) + [Line.receive(255)] {
+    match line {
+      :mood(mood) => staged.script += "mood: {mood.name}\n"
+      :draft(pieces) => {
+        staged.draft = phrase(pieces)
+        staged.add("draft: {staged.draft}")
+      }
+      :send(spare) => if not staged.draft.is_empty() {
+        staged.frame = @workable_frame(staged, "send", "", spare)
+        staged.script += "send {staged.frame}\n"
+        staged.story.push("send {staged.frame}: {staged.draft}")
+        staged.draft = ""
+      }
+      :receive(spare) => {
+        staged.frame = @workable_frame(staged, "receive", ": ?", spare)
+        staged.add("receive {staged.frame}: ?")
+      }
+    }
+  }
+
+  staged
+}
+
+fn Staged.add(edit self, line: Str) {
+  @script += "{line}\n"
+  @story.push(line)
+}
+
+fn Sample.workable_frame(self, staged: Staged, cue: Str, rest: Str, spare: Int) -> Int {
+  soonest = staged.frame + 1
+  earliest = refusal("{staged.script}{cue} {soonest}{rest}", @seed) else return soonest
+  earliest + spare * spare * @fps.thousandths / 384_000
+}
+
+// The frame that the command names if it refuses the scene.
+pub fn refusal(script: Str, seed: Int) -> Int? {
+  _ = performance.perform(scene.parse(script), seed) catch TooLate(late) { return late.earliest }
+  none
+}

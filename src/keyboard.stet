@@ -46,19 +46,45 @@ pub fn capital(glyph: Str) -> Glyph {
 
 // The key that types `glyph`, with or without shift.
 pub fn Layout.key_for(self, glyph: Str) -> Key? {
+  spec plain = unicode.lower_simple(glyph)
+  claim if result is some(key) { @keys.has(key) and key.glyph == plain }
+  claim (result is none) == every key in @keys { key.glyph != plain }
+
   lower = unicode.lower_simple(glyph)
   @keys.first_where(key => key.glyph == lower)
 }
 
 fn Key.touches(self, other: Key) -> Bool {
+  claim result == share_an_edge(self, other)
+
   across = (@offset - other.offset).abs()
   if @row == other.row { across == 2 } else { (@row - other.row).abs() == 1 and across < 2 }
 }
 
-// What a thumb might type when it aims for `glyph`.
+// A key is a rectangle, two half keys wide and one row high. Meeting at a corner isn't enough.
+spec fn share_an_edge(first: Key, second: Key) -> Bool {
+  shared_width = min(first.offset + 1, second.offset + 1) - max(first.offset - 1, second.offset - 1)
+  shared_height = min(first.row + 1, second.row + 1) - max(first.row, second.row)
+  (shared_width == 0 and shared_height > 0) or (shared_height == 0 and shared_width > 0)
+}
+
+// What the key types if shift is as it would be for `meant`.
+fn Key.typed_for(self, meant: Str) -> Glyph {
+  if is_capital(meant) { capital(@glyph) } else { @glyph }
+}
+
+// `hit` is another character than `meant`, from a key that shares an edge with its key.
+pub spec fn Layout.is_slip(self, meant: Str, hit: Glyph) -> Bool {
+  hit != meant
+    and @key_for(meant) is some(aim)
+    and any key in @keys { share_an_edge(key, aim) and hit == key.typed_for(meant) }
+}
+
+// What a thumb might type when it aims for `glyph`. Two keys can have the same capital, as σ and ς
+// do, and hitting one for the other is then no mistake.
 pub fn Layout.neighbors(self, glyph: Str) -> List<Glyph> {
+  claim every hit: Glyph { result.has(hit) == @is_slip(glyph, hit) }
+
   aim = @key_for(glyph) else return []
-  @keys
-    .filter(key => key.touches(aim))
-    .map(key => if is_capital(glyph) { capital(key.glyph) } else { key.glyph })
+  @keys.filter(key => key.touches(aim)).map(key => key.typed_for(glyph)).filter(hit => hit != glyph)
 }

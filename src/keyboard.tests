@@ -12,6 +12,10 @@ test "a slip keeps the shift key down" {
   expect neighbors("aß cd", "A") == "ßC"
 }
 
+test "a key with the same capital is no slip" {
+  expect neighbors("ςε σδ", "σ") == "ςδ" and neighbors("ςε σδ", "Σ") == "Δ"
+}
+
 test "what isn't on the letter keys has no neighbors" {
   expect neighbors("qwerty", each(" ", "7", "é", "😢")) == ""
 }

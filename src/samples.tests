@@ -1,5 +1,4 @@
 // Generated scenes, for the tests of several modules.
-import ./keyboard { Named }
 import ./mood { Mood }
 import ./performance { TooLate }
 import ./scene
@@ -27,9 +26,18 @@ pub table Fps | text: Str | thousandths: Int {
   fastest     | "1000"    | 1_000_000
 }
 
+pub table Keys | setting: Str                   | rows: Str {
+  qwerty       | "qwerty"                       | "qwertyuiop asdfghjkl zxcvbnm"
+  qwertz       | "qwertz"                       | "qwertzuiop asdfghjkl yxcvbnm"
+  azerty       | "azerty"                       | "azertyuiop qsdfghjklm wxcvbn'"
+  dvorak       | "dvorak"                       | "',.pyfgcrl aoeuidhtns qjkxbmwvz"
+  greek        | ";ςερτυθιοπ ασδφγηξκλ ζχψωβνμ" | ";ςερτυθιοπ ασδφγηξκλ ζχψωβνμ"
+  ragged       | "SORYLATEIWNV f mud cb"        | "sorylateiwnv f mud cb"
+}
+
 pub type Line = draft(List<Piece>) | mood(Mood) | send(spare: u8) | receive(spare: u8)
 
-pub data Sample { lines: List<Line>, layout: Named, fps: Fps, seed: Int }
+pub data Sample { lines: List<Line>, layout: Keys, fps: Fps, seed: Int }
 
 // A scene that the command accepts. `story` has its drafts and cues, with the text of each send.
 // `frame` is the last cue's, and `draft` is what that leaves in the field.
@@ -38,7 +46,7 @@ pub data Staged { script: Text, story: List<Text> = [], frame: Int = -1, draft: 
 // Each cue is put on the earliest frame that the command allows, or somewhat later.
 pub fn Sample.stage(self) -> Staged {
   var staged = Staged {
-    script: "layout: {@layout.name}\nfps: {@fps.text}\nwords: worry latte nerve faulty\n",
+    script: "layout: {@layout.setting}\nfps: {@fps.text}\nwords: worry latte nerve faulty\n",
   }
 
   for line in @lines.first_items(16) + [Line.receive(255)] {

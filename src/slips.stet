@@ -8,9 +8,7 @@ import ./mood { Mood }
 // has no neighbors.
 pub fn invent(layout: Layout, upcoming: [Glyph], mood: Mood, edit rng: Rng) -> List<Glyph>? {
   require upcoming.size > 0
-  claim if result is some(typed) {
-    typed.size > 0 and layout.neighbors(upcoming[0]).has(typed[0])
-  }
+  claim if result is some(typed) { typed.size > 0 and layout.is_slip(upcoming[0], typed[0]) }
 
   wrong = try rng.choice(layout.neighbors(upcoming[0]))
 

@@ -3,29 +3,91 @@ import unicode
 import ./field { Glyph, glyphs_of }
 import ./keyboard { capital, is_capital }
 
+// A word from the list. `plain` is how it's compared, whatever its case.
+data Listed { glyphs: List<Glyph>, plain: List<Glyph> }
+
 // Each listed word butts in only once, as if the phone learned from being put right.
-pub type Autocorrect { unused: List<List<Glyph>> }
+pub type Autocorrect { unused: List<Listed> }
+  claim every j in 0..@unused.size {
+    every i in 0..j { @unused[i].plain != @unused[j].plain }
+  }
 
 pub fn Autocorrect.new(words: [Text]) -> Autocorrect {
-  Autocorrect { unused: Set.of(words).keys().map(word => glyphs_of(word)) }
+  claim every listed in result.unused {
+    any word in words {
+      listed.glyphs == glyphs_of(word) and listed.plain == lower(listed.glyphs)
+    }
+  }
+
+  var unused = List<Listed>(), seen = Set<List<Glyph>>()
+  for word in words {
+    invariant every listed in unused { seen.has(listed.plain) }
+
+    glyphs = glyphs_of(word)
+    plain = lower(glyphs)
+    if seen.has(plain) { continue }
+    seen.add(plain)
+    unused.push(Listed { glyphs, plain })
+  }
+
+  Autocorrect { unused }
+}
+
+// Some letters differ, but no more than one in three, and no more than three.
+spec fn is_close(typed: [Glyph], listed: [Glyph]) -> Bool {
+  1 <= edits(typed, listed) <= 3 and 3 * edits(typed, listed) <= typed.size
 }
 
 // The closest unused word that differs from `word`, if it's close enough. Ties go to the one that's
 // listed first.
 pub fn Autocorrect.swap(edit self, word: [Glyph]) -> List<Glyph>? {
-  // One letter in three may differ, up to three letters.
+  spec typed = lower(word)
+  spec list = old @unused
+
+  // What's swapped in is a close word from the list, which is then crossed off.
+  claim if result is some(swapped) {
+    swapped != word and any at in 0..list.size {
+      is_close(typed, list[at].plain)
+        and swapped == with_case_of(word, list[at].glyphs)
+        and @unused == list.without(at)
+    }
+  }
+
+  // A word is left alone only if no close word would change it.
+  claim if result is none {
+    @unused == list and every listed in list {
+      if is_close(typed, listed.plain) { with_case_of(word, listed.glyphs) == word }
+    }
+  }
+
+  plain = lower(word)
   allowed = min(word.size / 3, 3)
   var best: Int? = none, best_distance = allowed + 1
   for at, listed in @unused {
-    if (listed.size - word.size).abs() >= best_distance { continue }
-    apart = distance(lower(word), lower(listed))
-    if 0 < apart < best_distance {
+    invariant best_distance <= allowed + 1
+    invariant if best is some(found) {
+      0 <= found < at
+        and is_close(typed, list[found].plain)
+        and with_case_of(word, list[found].glyphs) != word
+    }
+
+    invariant if best is none {
+      best_distance == allowed + 1 and every i in 0..at {
+        if is_close(typed, list[i].plain) { with_case_of(word, list[i].glyphs) == word }
+      }
+    }
+
+    if (listed.plain.size - word.size).abs() >= best_distance { continue }
+    apart = distance(plain, listed.plain)
+
+    // Words that differ may have the same capitals, as οδοσ and οδος do.
+    if 0 < apart < best_distance and with_case_of(word, listed.glyphs) != word {
       best = at
       best_distance = apart
     }
   }
 
-  with_case_of(word, @unused.remove(try best))
+  with_case_of(word, @unused.remove(try best).glyphs)
 }
 
 fn lower(word: [Glyph]) -> List<Glyph> { word.map(glyph => unicode.lower_simple(glyph)) }
@@ -39,11 +101,30 @@ fn with_case_of(word: [Glyph], listed: [Glyph]) -> List<Glyph> {
 }
 
 // The fewest glyphs to add, remove or replace to turn one word into the other.
+spec fn edits(from: [Glyph], to: [Glyph]) -> Int {
+  claim result >= from.size - to.size and result >= to.size - from.size
+  decreases from.size + to.size
+
+  if from.size == 0 or to.size == 0 { return from.size + to.size }
+  (from_rest, to_rest) = (from[..from.size - 1], to[..to.size - 1])
+  replaced = edits(from_rest, to_rest) + if from[from.size - 1] == to[to.size - 1] { 0 } else { 1 }
+  min(replaced, min(edits(from_rest, to), edits(from, to_rest)) + 1)
+}
+
 fn distance(from: [Glyph], to: [Glyph]) -> Int {
+  claim result == edits(from, to)
+
   var row = List.filled_by(to.size + 1, n => n)
   for i, glyph in from {
+    invariant row.size == to.size + 1
+    invariant every n in 0..row.size { row[n] == edits(from[..i], to[..n]) }
+
     var diagonal = replace(edit row[0], i + 1)
     for j, other in to {
+      invariant row.size == to.size + 1 and diagonal == edits(from[..i], to[..j])
+      invariant every n in 0..j + 1 { row[n] == edits(from[..i + 1], to[..n]) }
+      invariant every n in j + 1..row.size { row[n] == edits(from[..i], to[..n]) }
+
       replaced = diagonal + if glyph == other { 0 } else { 1 }
       diagonal = row[j + 1]
       row[j + 1] = min(replaced, min(row[j], diagonal) + 1)

@@ -18,6 +18,17 @@ test "leaves a word alone if it's short or nothing is close" {
 
 test "each listed word is used once" {
   expect corrected("worry lorry worry", "sorry sorry sorry") == "worry lorry sorry"
+  expect corrected("worry Worry", "Sorry Sorry") == "Worry Sorry"
+}
+
+test "a word isn't swapped for itself, and the listed word is then kept for later" {
+  expect corrected("οδος", "ΟΔΟΣ οδοί") == "ΟΔΟΣ οδος"
+}
+
+test "one letter in three may differ, up to three letters" {
+  expect corrected("abxx", "abc abcd abcde abxxef") == "abc abcd abcde abxx"
+  expect corrected("abcdefghi", "abcdexyz abcdefxyz") == "abcdexyz abcdefghi"
+  expect corrected("abcdefghijkl", "abcdefghwxyz") == "abcdefghwxyz"
 }
 
 test "capitals carry over" {

@@ -35,6 +35,11 @@ pub table Keys | setting: Str                   | rows: Str {
   ragged       | "SORYLATEIWNV f mud cb"        | "sorylateiwnv f mud cb"
 }
 
+// Several of these are close to the pieces' words, and to each other.
+pub const words: List<Text> = [
+  "worry", "Worry", "lorry", "latte", "later", "nerve", "faulty", "gas", "cake",
+]
+
 pub type Line = draft(List<Piece>) | mood(Mood) | send(spare: u8) | receive(spare: u8)
 
 pub data Sample { lines: List<Line>, layout: Keys, fps: Fps, seed: Int }
@@ -46,7 +51,7 @@ pub data Staged { script: Text, story: List<Text> = [], frame: Int = -1, draft: 
 // Each cue is put on the earliest frame that the command allows, or somewhat later.
 pub fn Sample.stage(self) -> Staged {
   var staged = Staged {
-    script: "layout: {@layout.setting}\nfps: {@fps.text}\nwords: worry latte nerve faulty\n",
+    script: "layout: {@layout.setting}\nfps: {@fps.text}\nwords: {words.join(", ")}\n",
   }
 
   for line in @lines.first_items(16) + [Line.receive(255)] {

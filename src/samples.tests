@@ -8,6 +8,8 @@ pub table Piece | text: Str {
   sorry         | " sorry"
   capital       | " Late"
   longer        | " it was never my fault"
+  gap           | "   "
+  broad         | "WWWWWWWWWWWW"
   ending        | "ed"
   marks         | "\",=<"
   accent        | " cafe\u{301}"

@@ -1,4 +1,7 @@
+import ./key_log
+import ./log_reader { Row }
 import ./performance
+import ./samples { Sample }
 import ./scene
 
 fn takes_of(script: Str, seed: Int) -> List<Take> { performance.perform(scene.parse(script), seed) }
@@ -9,13 +12,13 @@ fn Film.at(self, frame: Int) -> List<Sprite> {
     .map(span => span.sprite)
 }
 
-// The field's lines from the top, with no spaces, since those at the ends of lines aren't drawn.
-fn Film.letters_at(self, frame: Int) -> Text {
+// The field's lines from the top, with a slash between them.
+fn Film.text_at(self, frame: Int) -> Text {
   @at(frame)
     .filter_map(sprite => if sprite is :line(row, text, _) { some((-row, text)) } else { none })
     .sorted()
-    .map(((_, text)) => text.replace(" ", ""))
-    .join("")
+    .map(((_, text)) => text)
+    .join("/")
 }
 
 fn Film.message_count_at(self, frame: Int) -> List<Int> {
@@ -34,21 +37,97 @@ const quarrel = """
   end 1700
   """
 
-test "each stroke shows on its own frame, and not before" (seed: u8) {
-  takes = takes_of(quarrel, seed)
-  shot = film(takes, Rate.standard())
-  var field = Field {}
-  for played in takes {
-    for at, stroke in played.recording.strokes {
-      frame = played.frames[at]
-      expect shot.letters_at(frame - 1) == field.text().replace(" ", "")
-      field.apply(stroke.action)
-      expect shot.letters_at(frame) == field.text().replace(" ", "")
-      expect shot.at(frame).count(sprite => sprite is :caret(_, _)) == 1
-      touches = shot.at(frame).filter(sprite => sprite is :touch(_))
-      if stroke.action is :key(glyph) { expect touches == [:touch(:key(glyph))] }
+fn units(characters: [Text]) -> Int { total_width(typeset.measure(characters)) }
+
+// Each way to show the row's field with its cursor in view. Spaces that end a line leave no ink,
+// but they do move the caret.
+fn views_of(row: Row) -> List<Set<Sprite>> {
+  lines = typeset.wrap(typeset.measure(row.field), field_width)
+  rows = min(lines.size, 5)
+  cursor_line = lines.find_where(line => row.cursor < line.end) else lines.size - 1
+  var views = List<Set<Sprite>>()
+  for top in max(cursor_line + 1 - rows, 0)..=min(cursor_line, lines.size - rows) {
+    var view = Set<Sprite>()
+    view.add(:input(rows, row.field.is_empty()))
+    for from_bottom, line in lines[top..top + rows].reversed() {
+      shown = row.field[line.start..line.end]
+      inked = shown[..(shown.find_last_where(character => character != " ") else -1) + 1]
+      if not inked.is_empty() { view.add(:line(from_bottom, inked.join(""), units(inked))) }
+      if line == lines[cursor_line] {
+        view.add(:caret(from_bottom, units(row.field[line.start..row.cursor])))
+      }
     }
+
+    views.push(view)
   }
+
+  views
+}
+
+fn touch_for(row: Row) -> Touch? {
+  match row.event {
+    "key" => :key(row.text)
+    "space" => :key(" ")
+    "backspace" => :backspace
+    "cursor" => :slide
+    else => none
+  }
+}
+
+fn check_frame(sprites: [Sprite], row: Row, message_count: Int) {
+  field = sprites.filter(sprite => sprite is :input(_, _) | :line(_, _, _) | :caret(_, _))
+  expect views_of(row).any(view => view.size == field.size and view == Set.of(field))
+
+  [:conversation(count, rows)] =
+    sprites.filter(sprite => sprite is :conversation(_, _)) else panic("expected one conversation")
+  expect count == message_count and field.has(:input(rows, row.field.is_empty()))
+  if touch_for(row) is some(touch) {
+    expect sprites.filter(sprite => sprite is :touch(_)) == [:touch(touch)]
+  }
+}
+
+fn check_against_log(script: Str, seed: Int) {
+  parsed = scene.parse(script)
+  takes = performance.perform(parsed, seed)
+  shot = film(takes, parsed.rate)
+  var rows = log_reader.replay(key_log.write(takes, parsed.rate))
+  if rows[0].frame > 0 {
+    rows.insert(0, Row { ..rows[0], frame: 0, event: "", field: [], cursor: 0 })
+  }
+
+  // Apart from a thumb lifting, nothing changes between two rows, so this covers every frame.
+  frames = Set.of(rows.map(row => row.frame))
+  for span in shot.spans {
+    expect frames.has(span.from) and (span.sprite is :touch(_) or frames.has(span.until else 0))
+  }
+
+  starting = shot.spans.group_by(span => span.from)
+  var shown = Film {}
+  for row in rows {
+    if row.event is "send" | "receive" {
+      glyphs = log_reader.characters(row.text)
+      shown.messages.push(Message { glyphs, is_sent: row.event == "send", frame: row.frame })
+    }
+
+    if starting.get(row.frame) is some(spans) { shown.spans.extend(spans) }
+    shown.spans.retain(span => (span.until else Int.max_value()) > row.frame)
+    check_frame(shown.at(row.frame), row, shown.messages.size)
+  }
+
+  expect shot.messages == shown.messages
+}
+
+test "each stroke shows on its own frame, and not before" (seed: u8) {
+  check_against_log(quarrel, seed)
+}
+
+test "the screen agrees with the log in every frame of any scene" (sample: Sample) {
+  check_against_log(sample.stage().script, sample.seed)
+}
+
+test "the screen agrees with the log while the field scrolls, and through lines of spaces" {
+  middle = " and so on".repeat(12) + " ".repeat(150) + "W".repeat(40)
+  check_against_log("draft: First{middle} last\ndraft: Once{middle} more\nsend 9000", 1)
 }
 
 test "a bubble appears on its cued frame" {
@@ -62,15 +141,15 @@ test "a long draft scrolls to keep the cursor in view" {
   takes =
     takes_of("draft: First{middle} last\nreceive 5000: ?\ndraft: Once{middle} last\nend 6000", 1)
   shot = film(takes, Rate.standard())
-  expect shot.letters_at(5000).ends_with("last") and not shot.letters_at(5000).contains("First")
-  expect shot.letters_at(6000).starts_with("Once") and not shot.letters_at(6000).contains("last")
+  expect shot.text_at(5000).ends_with("last") and not shot.text_at(5000).contains("First")
+  expect shot.text_at(6000).starts_with("Once") and not shot.text_at(6000).contains("last")
   expect shot.at(6000).has(:input(5, false)) and shot.at(6000).has(:caret(4, 2390))
 }
 
 test "a swapped word is highlighted until it's repaired" {
   shot = film(takes_of("words: worry\ndraft: so sorry\nsend 300", 1), Rate.standard())
   [span] = shot.spans.filter(span => span.sprite is :highlight(_, _, _)) else panic("expected one")
-  expect span.sprite == :highlight(0, 1334, 2444) and shot.letters_at(span.from) == "soworry"
-  expect span.until is some(frame) and shot.letters_at(frame) == "soworr"
+  expect span.sprite == :highlight(0, 1334, 2444) and shot.text_at(span.from) == "so worry"
+  expect span.until is some(frame) and shot.text_at(frame) == "so worr"
   expect shot.at(span.from).has(:suggestion("worry", true))
 }

@@ -96,7 +96,7 @@ test "each slip in the log is on a key that touches the one that was meant" (sam
   staged = sample.stage()
 
   // This long draft has every key, so that the test can't pass for want of slips.
-  every_key = "{sample.layout.rows} {unicode.upper(sample.layout.rows)} ".repeat(5)
+  every_key = "{sample.layout.rows} {unicode.upper(sample.layout.rows)} ".repeat(3)
   script = "{staged.script}mood: tipsy\ndraft: {every_key}\nsend 999999999"
   expect check_slips(replay(log_of(script, sample.seed)), sample.layout.rows) > 0
 }

@@ -17,6 +17,21 @@ const line_height = 22
 const padding = 8  // above and below the text, in the field and in a bubble
 const field_text_left = 30
 const bubble_width = 14_700  // the room for text, in typeset's units
+const margin = 18            // between a bubble and its side of the screen
+
+// The rectangle of a bubble or of the field.
+data Outline { left: Int, top: Int, width: Int, height: Int }
+
+// A line of text, whose width is in typeset's units.
+data Placed { left: Int, top: Int, text: Text, width: Int }
+
+// A line that starts at `left` and is `units` wide is inside, and clear of the rounded corners.
+spec fn Outline.holds(self, left: Int, top: Int, units: Int) -> Bool {
+  @left + 13 <= left
+    and 1000 * left + units * font_size <= 1000 * (@left + @width - 13)
+    and @top + 8 <= top
+    and top + line_height <= @top + @height - 8
+}
 
 pub fn draw(scene: Scene, film: Film) -> Text {
   bubbles = stack_bubbles(film.messages)
@@ -95,8 +110,27 @@ fn caret(span: Span, row: Int, x: Int, rate: Rate) -> Html {
   "<g class='blink' style='--at:{ms(start)}ms;--times:{length.ceil_div(1_000_000)}'>{bar}</g>"
 }
 
+fn field_outline(rows: Int) -> Outline {
+  Outline {
+    left: 14,
+    top: row_top(rows - 1) - padding,
+    width: 320,
+    height: rows * line_height + 2 * padding,
+  }
+}
+
+// Whatever `screen` may put in the field is inside it, and the field is clear of the keyboard.
+pub proof fn field_holds_its_text(rows: Int, row: Int) {
+  require 0 <= row < rows <= screen.max_rows
+
+  spec outline = field_outline(rows)
+  claim outline.holds(field_text_left, row_top(row), screen.reach)
+  claim 0 <= outline.left and outline.left + outline.width <= screen_width
+  claim header_bottom <= outline.top and outline.top + outline.height <= keypad.top
+}
+
 fn input(rows: Int, is_empty: Bool) -> Html {
-  top = row_top(rows - 1) - padding
+  Outline { left, top, width, height } = field_outline(rows)
   hint: Html = if is_empty {
     "<text x='33' y='{row_top(0) + font_size}' fill='#636366'>Message</text>"
   } else {
@@ -105,7 +139,7 @@ fn input(rows: Int, is_empty: Bool) -> Html {
 
   button = if is_empty { "#3a3a3c" } else { "#0a84ff" }
   """
-    <rect x="14" y="{top}" width="320" height="{rows * line_height + 2 * padding}" rx="19" fill="#101012" stroke="#3a3a3c"/>{hint}<g transform="translate(360 {row_top(0) + 11})"><circle r="17" fill="{button}"/><path d="M0 8V-8M-7-1 0-8 7-1" fill="none" stroke="#fff" stroke-width="2.5" stroke-linecap="round" stroke-linejoin="round"/></g>
+    <rect x="{left}" y="{top}" width="{width}" height="{height}" rx="19" fill="#101012" stroke="#3a3a3c"/>{hint}<g transform="translate(360 {row_top(0) + 11})"><circle r="17" fill="{button}"/><path d="M0 8V-8M-7-1 0-8 7-1" fill="none" stroke="#fff" stroke-width="2.5" stroke-linecap="round" stroke-linejoin="round"/></g>
     """
 }
 
@@ -128,25 +162,44 @@ fn stack_bubbles(messages: [Message]) -> List<Bubble> {
   bubbles
 }
 
-// Returns the bubble's height too.
-fn bubble(message: Message) -> (Html, Int) {
+// A bubble's outline, whose top is at 0, and its lines from the first.
+fn lay_out(message: Message) -> (Outline, List<Placed>) {
+  // No text spills out of the bubble, and the bubble is on its sender's side of the screen.
+  claim every line in result.1 { result.0.holds(line.left, line.top, line.width) }
+  claim if message.is_sent {
+    result.0.left > screen_width / 5 and result.0.left + result.0.width == screen_width - margin
+  } else {
+    result.0.left == margin and result.0.left + result.0.width < screen_width * 4 / 5
+  }
+
   metrics = typeset.measure(message.glyphs)
   lines =
     typeset.wrap(metrics, bubble_width).map(line => typeset.ink(message.glyphs, metrics, line))
   widest = lines.map(((_, width)) => width).max() else panic("there's always a line")
   text_width = (widest * font_size).ceil_div(1000)
   (width, height) = (max(text_width + 26, 42), lines.size * line_height + 2 * padding)
+  left = if message.is_sent { screen_width - margin - width } else { margin }
+  placed = List.filled_by(lines.size, at => Placed {
+    left: left + (width - text_width) / 2,
+    top: padding + at * line_height,
+    text: lines[at].0,
+    width: lines[at].1,
+  })
+
+  (Outline { left, top: 0, width, height }, placed)
+}
+
+// Returns the bubble's height too.
+fn bubble(message: Message) -> (Html, Int) {
+  (Outline { left, width, height, .. }, lines) = lay_out(message)
+  texts = lines.map(line => text_line(line.left, line.top, line.text, line.width))
 
   // The tail points to the side that the message came from.
-  (left, color, tail_x, facing) = if message.is_sent {
-    (screen_width - 18 - width, "#0a84ff", screen_width - 18, 1)
+  (color, tail_x, facing) = if message.is_sent {
+    ("#0a84ff", left + width, 1)
   } else {
-    (18, "#2c2c2e", 18, -1)
+    ("#2c2c2e", left, -1)
   }
-
-  texts = List.filled_by(lines.size, at => {
-    text_line(left + (width - text_width) / 2, padding + at * line_height, lines[at].0, lines[at].1)
-  })
 
   shape: Html = """
     <g fill="{color}"><rect x="{left}" width="{width}" height="{height}" rx="19"/><path transform="translate({tail_x} {height}) scale({facing} 1)" d="M0-19C0-8 1-4 6 0-2 1-9-2-14-8Z"/></g>{texts}
@@ -157,7 +210,7 @@ fn bubble(message: Message) -> (Html, Int) {
 // Places the column so that its last bubble is just above the field.
 fn conversation(bubbles: [Bubble], rows: Int, frame: Int, rate: Rate) -> Html {
   last = bubbles.last() else return ""
-  shift = row_top(rows - 1) - padding - 22 - last.bottom
+  shift = field_outline(rows).top - 22 - last.bottom
   var in_view = List<Html>()
   for at in bubbles.partition_point(
     bubble => bubble.bottom + shift <= header_bottom - 20

@@ -1,4 +1,5 @@
 import ./performance
+import ./samples { Piece, phrase }
 import ./scene
 
 fn svg_of(script: Str) -> Text {
@@ -23,6 +24,32 @@ test "a bubble grows to hold its lines" {
   message = Message { glyphs: glyphs_of("so very ".repeat(12)), is_sent: true, frame: 0 }
   (shape, height) = bubble(message)
   expect shape.text().count("<text") == 3 and height == 3 * 22 + 16
+}
+
+test "a bubble has all of its message, but for spaces that end a line" (
+  pieces: List<Piece>,
+  is_sent: Bool,
+) {
+  message = phrase(pieces)
+  (_, lines) = lay_out(Message { glyphs: glyphs_of(message), is_sent, frame: 0 })
+  var rest = message[..]
+  for at, line in lines {
+    while at > 0 and rest.starts_with(" ") and not rest.starts_with(line.text) { rest = rest[1..] }
+    expect rest.starts_with(line.text)
+    expect line.width == typeset.total_width(typeset.measure(glyphs_of(line.text)))
+    expect at == 0 or line.top == lines[at - 1].top + 22
+    rest = rest[line.text.size..]
+  }
+
+  expect rest.is_empty()
+}
+
+test "any text that a scene may hold can be typed and drawn" (texts: [Text; 2]) {
+  // A line break would end the text, and start another line of the scene.
+  (first, second) = (texts[0].replace("\n", " "), texts[1].replace("\n", " "))
+  script = "contact: {first}\nwords: {first}\nreceive 0: ?{second}\ndraft: {first}\ndraft: {second}?\nsend 999999"
+  svg = svg_of(script) catch scene.ScriptError(_) { return }
+  expect svg.contains("#m1")
 }
 
 test "only the bubbles in view are placed" {

@@ -7,7 +7,10 @@ import ./typeset { Line, Metric, total_width }
 
 // The room for text in the field, in typeset's units. With more lines than this, the field scrolls.
 const field_width = 16_800
-const max_rows = 5
+pub const max_rows = 5
+
+// How far from the start of a line anything is drawn. A space may hang into the margin.
+pub const reach = field_width + typeset.space
 
 const max_suggestion = 15  // glyphs, which is more than the strip above the keys can show
 
@@ -102,8 +105,23 @@ fn Phone.show_touch(edit self, action: Action, frame: Int, rate: Rate) {
   @film.spans.push(Span { sprite: :touch(touch), from: frame, until: frame + rate.frames_in(ms) })
 }
 
+// If the sprite belongs in the field, it's on one of so many rows, and within reach.
+spec fn is_in_field(sprite: Sprite, rows: Int) -> Bool {
+  match sprite {
+    :highlight(row, x, width) => 0 <= row < rows and 0 <= x <= x + width <= reach
+    :line(row, _, width) => 0 <= row < rows and 0 <= width <= reach
+    :caret(row, x) => 0 <= row < rows and 0 <= x <= reach
+    :conversation(_, height) | :input(height, _) => height == rows
+    :suggestion(_, _) | :touch(_) => true
+  }
+}
+
 // Scrolls the field as little as will keep the cursor in view, and lists what can then be seen.
 fn Phone.sprites(edit self) -> List<Sprite> {
+  claim result.get(1) is some(:input(rows, _))
+    and 1 <= rows <= max_rows
+    and every sprite in result { is_in_field(sprite, rows) }
+
   glyphs = @field.glyphs()
   metrics = typeset.measure(glyphs)
   lines = typeset.wrap(metrics, field_width)
@@ -117,6 +135,9 @@ fn Phone.sprites(edit self) -> List<Sprite> {
     :input(rows, glyphs.is_empty()),
   ]
   for at in @top_line..@top_line + rows {
+    invariant sprites.get(1) == :input(rows, glyphs.is_empty())
+    invariant every sprite in sprites { is_in_field(sprite, rows) }
+
     (line, row) = (lines[at], @top_line + rows - 1 - at)
     if @swapped is some(word) and highlight(metrics, word, line, row) is some(found) {
       sprites.push(found)
@@ -140,6 +161,13 @@ fn Phone.sprites(edit self) -> List<Sprite> {
 
 // Covers the part of `word` that's on `line`.
 fn highlight(metrics: [Metric], word: Line, line: Line, row: Int) -> Sprite? {
+  require line.start <= line.end <= metrics.size
+  claim if result is some(sprite) {
+    sprite is :highlight(on, x, width)
+      and on == row
+      and 0 <= x <= x + width <= total_width(metrics[line.start..line.end])
+  }
+
   (start, end) = (max(word.start, line.start), min(word.end, line.end))
   if start >= end { return none }
   :highlight(row, total_width(metrics[line.start..start]), total_width(metrics[start..end]))

@@ -12,7 +12,7 @@ const ascii_widths: List<Width> = [
 ]
 
 const widest = 1250
-const space = 278
+pub const space = 278
 
 pub type Width = Int where 0 <= it <= widest
 
@@ -64,6 +64,8 @@ pub data Line { start: Size, end: Size }
 pub fn wrap(glyphs: [Metric], limit: Int) -> List<Line> {
   require limit >= widest
 
+  claim terminates
+
   // No glyph is lost or repeated.
   claim result.size > 0 and result[0].start == 0 and result[result.size - 1].end == glyphs.size
   claim every at in 1..result.size { result[at].start == result[at - 1].end }
@@ -76,6 +78,8 @@ pub fn wrap(glyphs: [Metric], limit: Int) -> List<Line> {
 
   var lines = List<Line>(), start = 0
   loop {
+    decreases glyphs.size - start
+
     end = end_of_line(glyphs, start, limit)
     lines.push(Line { start, end })
     if end == glyphs.size { return lines }
@@ -87,6 +91,7 @@ pub fn wrap(glyphs: [Metric], limit: Int) -> List<Line> {
 fn end_of_line(glyphs: [Metric], start: Size, limit: Int) -> Size {
   require start <= glyphs.size, limit >= widest
   claim start <= result <= glyphs.size and total_width(glyphs[start..result]) <= limit + space
+  claim result > start or start == glyphs.size
 
   var width = 0, last_break = start
   for at in start..glyphs.size {
@@ -107,6 +112,9 @@ fn end_of_line(glyphs: [Metric], start: Size, limit: Int) -> Size {
 
 // A line's text and width, without the spaces at its end.
 pub fn ink(glyphs: [Glyph], metrics: [Metric], line: Line) -> (Text, Int) {
+  require line.start <= line.end <= metrics.size
+  claim 0 <= result.1 <= total_width(metrics[line.start..line.end])
+
   var end = line.end
   while end > line.start and metrics[end - 1].is_space { end -= 1 }
   (glyphs[line.start..end].join(""), total_width(metrics[line.start..end]))

@@ -34,6 +34,7 @@
 - A slip or an autocorrection always changes the text, even where two letters share a capital, as σ and ς do.
 - Only characters on the layout's own keys slip. Others are typed as one long press, and shift isn't
   a keystroke in the log.
-- The field shows five lines, and then scrolls. A long contact name is cut short.
+- The field shows five lines, and then scrolls. A long contact name is cut short, and a long word
+  above the keys is cut short or squeezed.
 - The picture changes a quarter of a frame before each frame begins, so that seeking to a frame is safe.
 - The log's text is exact, with nothing added to stop a spreadsheet from taking `=` for a formula.

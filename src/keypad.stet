@@ -1,8 +1,10 @@
 // Draws the on-screen keyboard, and what a thumb does to it. Lengths are in pixels.
 import markup
 import unicode
+import ./field { glyphs_of }
 import ./keyboard { Key, Layout, is_capital }
 import ./screen { Touch }
+import ./typeset
 
 pub const top = 544
 
@@ -143,9 +145,10 @@ fn pop_up(key: Cap, glyph: Str) -> Html {
 pub fn suggestion(word: Str, is_forced: Bool) -> Html {
   slot = Cap { x: 114, y: top + 7, width: 162, height: 34 }
   short = unicode.truncate(word, 14)
-  if is_forced {
-    slot.with_label("#0a84ff", short, 17)
-  } else {
-    slot.with_label("none", "“{short}”", 17)
-  }
+  (color, label): (Str, Text) = if is_forced { ("#0a84ff", short) } else { ("none", "“{short}”") }
+
+  // A word of broad letters is squeezed into the slot.
+  units = typeset.total_width(typeset.measure(glyphs_of(label)))
+  length = F64(min(units * 17, (slot.width - 12) * 1000)) / 1000.0
+  "{slot.blank(color)}<text x='{slot.x + slot.width / 2}' y='{slot.y + 22}' textLength='{length}' lengthAdjust='spacingAndGlyphs' text-anchor='middle'>{label}</text>"
 }

@@ -11,13 +11,38 @@ const ascii_widths: List<Width> = [
   222, 833, 556, 556, 556, 556, 333, 500, 278, 556, 500, 722, 500, 500, 500, 334, 260, 334, 584,
 ]
 
+// Arial's and Liberation Sans's widths, from the no-break space to ÿ, from Α to ω, and from Ѐ to џ.
+const latin_widths: List<Width> = [
+  278, 333, 556, 556, 556, 556, 260, 556, 333, 737, 370, 556, 584, 333, 737, 552, 400, 549, 333,
+  333, 333, 576, 537, 278, 333, 333, 365, 556, 834, 834, 834, 611, 667, 667, 667, 667, 667, 667,
+  1000, 722, 667, 667, 667, 667, 278, 278, 278, 278, 722, 722, 778, 778, 778, 778, 778, 584, 778,
+  722, 722, 722, 722, 667, 667, 611, 556, 556, 556, 556, 556, 556, 889, 500, 556, 556, 556, 556,
+  278, 278, 278, 278, 556, 556, 556, 556, 556, 556, 556, 549, 611, 556, 556, 556, 556, 500, 556,
+  500,
+]
+
+const greek_widths: List<Width> = [
+  667, 667, 551, 668, 667, 611, 722, 778, 278, 667, 668, 833, 722, 650, 778, 722, 667, 720, 618,
+  611, 667, 798, 667, 835, 748, 278, 667, 578, 446, 556, 222, 547, 578, 575, 500, 557, 446, 441,
+  556, 556, 222, 500, 500, 576, 500, 448, 556, 690, 569, 482, 617, 395, 547, 648, 525, 713, 781,
+]
+
+const cyrillic_widths: List<Width> = [
+  667, 667, 865, 542, 719, 667, 278, 278, 500, 1057, 1010, 854, 583, 722, 635, 719, 667, 656, 667,
+  542, 677, 667, 923, 604, 719, 719, 583, 656, 833, 722, 778, 719, 667, 722, 611, 635, 760, 667,
+  740, 667, 917, 938, 792, 885, 656, 719, 1010, 722, 556, 573, 531, 365, 583, 556, 669, 458, 559,
+  559, 438, 583, 688, 552, 556, 542, 556, 500, 458, 500, 823, 500, 573, 521, 802, 823, 625, 719,
+  521, 510, 750, 542, 556, 556, 556, 365, 510, 500, 222, 278, 222, 906, 812, 556, 438, 559, 500,
+  552,
+]
+
 const widest = 1250
 pub const space = 278
 
 pub type Width = Int where 0 <= it <= widest
 
-// Outside ASCII this is an estimate. The picture stretches each line to the width that's found
-// here.
+// Outside the tables this is an estimate. The picture stretches each line to the width that's found
+// here, so a poor estimate puts the caret in the wrong place in the middle of a line.
 fn width_of(glyph: Str) -> Width {
   if glyph.size == 1 and glyph[0] is ' '..='~' { return ascii_widths[glyph[0] - ' '] }
   (base, _) = unicode.nfd(glyph).bytes.decode_char(0) else return 0
@@ -27,6 +52,10 @@ fn width_of(glyph: Str) -> Width {
 
   match base {
     ' '..='~' => ascii_widths[Int(base) - ' ']
+    '\u{ad}' => 0  // a soft hyphen
+    '\u{a0}'..='\u{ff}' => latin_widths[Int(base) - 0xa0]
+    '\u{391}'..='\u{3c9}' => greek_widths[Int(base) - 0x391]
+    '\u{400}'..='\u{45f}' => cyrillic_widths[Int(base) - 0x400]
     '‘' | '’' => 222
     '“' | '”' => 333
     '…' | '—' => 1000

@@ -1,6 +1,8 @@
 #!/usr/bin/env python3
-"""Seeks the example's SVG to every frame in Chromium, and compares it with a replay of the log."""
+"""Seeks scenes' SVGs frame by frame in Chromium, and compares what's drawn with a replay of the log."""
+import bisect
 import csv
+import dataclasses
 import json
 import os
 import pathlib
@@ -8,60 +10,181 @@ import re
 import shutil
 import subprocess
 import sys
+from xml.etree import ElementTree
 
-# Reports the letters in the field, and the number of bubbles, in each frame.
-PROBE = """<script>//<![CDATA[
-const animations = document.getAnimations(), frames = [];
-const visible = selector => [...document.querySelectorAll(selector)]
-  .filter(element => getComputedStyle(element).visibility == 'visible');
-const top_of = element => Number(element.getAttribute('y'));
-for (const animation of animations) animation.pause();
-for (let frame = 0; frame < FRAMES; frame++) {
-  for (const animation of animations) animation.currentTime = frame * 1000 / 24;
-  const lines = visible(':root > g > text[textLength]').sort((a, b) => top_of(a) - top_of(b));
-  frames.push([lines.map(line => line.textContent).join('').replaceAll(' ', ''), visible('use').length]);
-}
-document.documentElement.textContent = 'BEGIN' + JSON.stringify(frames) + 'END';
-//]]></script></svg>"""
+HERE = pathlib.Path(__file__).parent
+SCENES = [HERE.parent / "examples" / "apology.scene", *sorted((HERE / "scenes").glob("*.scene"))]
+
+SCREEN = {"left": 0, "right": 390, "top": 0, "bottom": 844}
+BELOW_HEADER, ABOVE_KEYS = 124, 544
+LINE_HEIGHT, MAX_ROWS = 22, 5
+SPACE_WIDTH = 4.726  # of Helvetica at 17 pixels
+
+
+@dataclasses.dataclass
+class State:
+    """What the log says from `frame` on. `field` has a string for each character that a person sees."""
+
+    frame: int
+    event: str
+    field: list
+    cursor: int
+    messages: list
 
 
 def replay(rows):
-    """Returns what the probe should report. The example's drafts are ASCII, so a key is one letter."""
-    frames, text, cursor, bubbles = [], "", 0, 0
+    states = [State(-1, "", [], 0, [])]
     for row in rows:
-        frames += [[text.replace(" ", ""), bubbles]] * (int(row["frame"]) - len(frames))
+        field, cursor, messages = states[-1].field, states[-1].cursor, states[-1].messages
         event = row["event"]
         if event in ("key", "space", "backspace", "autocorrect"):
-            removed = 1 if event == "backspace" else int(row["number"] or 0)
-            added = " " if event == "space" else row["text"]
-            text = text[: cursor - removed] + added + text[cursor:]
-            cursor += len(added) - removed
+            start = cursor - (1 if event == "backspace" else int(row["number"] or 0))
+            # The scenes' listed words have one code point for each letter.
+            added = {"key": [row["text"]], "space": [" "]}.get(event, list(row["text"]))
+            field, cursor = field[:start] + added + field[cursor:], start + len(added)
         elif event == "cursor":
             cursor = int(row["number"])
         elif event == "send":
-            text, cursor = "", 0
-        bubbles += event in ("send", "receive")
-    return frames + [[text.replace(" ", ""), bubbles]] * 24
+            field, cursor, messages = [], 0, messages + [("send", "".join(field))]
+        elif event == "receive":
+            messages = messages + [("receive", row["text"])]
+        states.append(State(int(row["frame"]), event, field, cursor, messages))
+    return states
+
+
+def is_inside(inner, outer):
+    slack = 0.1  # for the browser's rounding
+    return (
+        outer["left"] - slack <= inner["left"] <= inner["right"] <= outer["right"] + slack
+        and outer["top"] - slack <= inner["top"] <= inner["bottom"] <= outer["bottom"] + slack
+    )
+
+
+def middle(box):
+    return (box["top"] + box["bottom"]) / 2
+
+
+def rows_of(outline, lines):
+    """Returns the line on each row of a bubble or the field, or None for a row with only spaces."""
+    rows = [None] * int((outline["bottom"] - outline["top"] - 15) // LINE_HEIGHT)
+    for line in lines:
+        assert is_inside(line, outline), f"{line} spills out of {outline}"
+        assert rows[row_at(outline, line)] is None, "two lines overlap"
+        rows[row_at(outline, line)] = line
+    return rows
+
+
+def row_at(outline, box):
+    return int((middle(box) - outline["top"] - 8) // LINE_HEIGHT)
+
+
+def readings(rows, text, start):
+    """Yields each way to read the rows as `text` from `start`, as where they begin and the last ends.
+
+    Only the spaces that end a line may be missing.
+    """
+    if not rows:
+        yield [start]
+        return
+    ink = rows[0]["text"] if rows[0] else ""
+    if text.startswith(ink, start):
+        end = start + len(ink)
+        for spaces in range(len(text[end:]) - len(text[end:].lstrip(" ")) + 1):
+            for rest in readings(rows[1:], text, end + spaces):
+                yield [start] + rest
+
+
+def is_caret_after(typed, line, caret):
+    """Whether the caret comes just after `typed`, which is the start of its line."""
+    ink, edges = (line["text"], line["edges"]) if line else ("", [30])
+    if len(typed) >= len(ink):
+        return abs(caret["left"] - edges[-1] - (len(typed) - len(ink)) * SPACE_WIDTH) < 1
+    edge = edges[len(typed.encode("utf-16-le")) // 2]
+    if ink.isascii():
+        return abs(caret["left"] - edge) < 1
+    # Other letters' widths are estimates, so this asks only that no other gap is nearer.
+    return edge == min(edges, key=lambda other: abs(caret["left"] - other))
+
+
+def check_field(seen, state):
+    [field], [caret] = seen["fields"], seen["carets"]
+    assert is_inside(field, {**SCREEN, "top": BELOW_HEADER, "bottom": ABOVE_KEYS}) and is_inside(caret, field)
+    rows, row = rows_of(field, seen["lines"]), row_at(field, caret)
+    text, cursor = "".join(state.field), len("".join(state.field[: state.cursor]))
+    may_scroll = len(rows) == MAX_ROWS
+    matches = [
+        starts
+        for start in range(len(text) + 1 if may_scroll else 1)
+        for starts in readings(rows, text, start)
+        if may_scroll or starts[-1] == len(text)
+    ]
+    assert matches, f"the field has {[line and line['text'] for line in rows]}, but the log has {text!r}"
+    assert any(
+        starts[row] <= cursor <= starts[row + 1] and is_caret_after(text[starts[row] : cursor], rows[row], caret)
+        for starts in matches
+    ), f"the caret is at {caret}, but the log has it after {text[:cursor]!r}"
+
+
+def check_bubbles(seen, state):
+    bubbles, [field] = seen["bubbles"], seen["fields"]
+    assert len(bubbles) <= len(state.messages)
+    if len(bubbles) < len(state.messages):
+        assert bubbles and bubbles[0]["top"] < BELOW_HEADER + 12, "a bubble that's in view is missing"
+    for bubble, (event, text) in zip(reversed(bubbles), reversed(state.messages)):
+        rows = rows_of(bubble, [line for line in bubble["lines"] if line["text"]])
+        assert any(starts[-1] == len(text) for starts in readings(rows, text, 0)), f"{bubble} isn't {text!r}"
+        left, right = bubble["left"], SCREEN["right"] - bubble["right"]
+        assert min(left, right) > 0 and (right < left) == (event == "send"), f"{bubble} is on the wrong side"
+    for upper, lower in zip(bubbles, bubbles[1:] + [field]):
+        assert upper["bottom"] < lower["top"], f"{upper} overlaps {lower}"
+    if bubbles:
+        assert field["top"] - bubbles[-1]["bottom"] < 23, "the latest bubble isn't just above the field"
+
+
+def probe(times):
+    script = (HERE / "probe.js").read_text(encoding="utf-8").replace("TIMES.map", f"{times}.map")
+    svg = pathlib.Path("phone.svg").read_text(encoding="utf-8")
+    probed = pathlib.Path("probed.svg").absolute()
+    probed.write_text(svg.replace("</svg>", f"<script><![CDATA[{script}]]></script></svg>"), encoding="utf-8")
+    command = ["chromium", "--headless", "--user-data-dir=profile", "--dump-dom", probed.as_uri()]
+    if os.geteuid() == 0:
+        command.append("--no-sandbox")  # Chromium won't otherwise start as root.
+    page = subprocess.run(command, check=True, capture_output=True, timeout=300).stdout
+    return json.loads(ElementTree.fromstring(page).text)
+
+
+def check(scene):
+    subprocess.run([os.environ["PROGRAM"], scene, "--svg", "phone.svg", "--log", "keys.csv"], check=True)
+    with open("keys.csv", encoding="utf-8", newline="") as log:
+        states = replay(csv.DictReader(log))
+
+    # A long scene is only looked at around each stroke.
+    changes = [state.frame for state in states]
+    if changes[-1] < 2000:
+        frames = list(range(changes[-1] + 25))
+    else:
+        frames = sorted({max(frame + step, 0) for frame in changes for step in (-1, 0, 1)})
+
+    fps = float(re.search(r"^fps: (.*)", scene.read_text(encoding="utf-8"), re.M)[1])
+    drawn = probe([frame * 1000 / fps for frame in frames])
+    for label in drawn["labels"]:
+        assert is_inside(label, SCREEN), f"{scene.name}: {label} is off the screen"
+    for frame, seen in zip(frames, drawn["frames"], strict=True):
+        state = states[bisect.bisect_right(changes, frame) - 1]
+        try:
+            check_field(seen, state)
+            check_bubbles(seen, state)
+            if frame == state.frame and state.event in ("key", "space", "backspace", "cursor"):
+                assert seen["carets"][0]["opacity"] == 1, "the caret is blinking while the typist is busy"
+            for slot in seen["suggestions"]:
+                assert is_inside(slot["word"], slot), f"{slot['word']} spills out of its slot"
+        except AssertionError as error:
+            raise AssertionError(f"{scene.name}, frame {frame}: {error}") from error
 
 
 if not shutil.which("chromium"):
     pathlib.Path(os.environ["SKIP_FILE"]).write_text("chromium isn't installed")
     sys.exit(0)
 
-scene = pathlib.Path(__file__).parent.parent / "examples" / "apology.scene"
-subprocess.run([os.environ["PROGRAM"], scene, "--svg", "phone.svg", "--log", "keys.csv"], check=True)
-with open("keys.csv", encoding="utf-8", newline="") as log:
-    expected = replay(csv.DictReader(log))
-
-probed = pathlib.Path("probed.svg").absolute()
-svg = pathlib.Path("phone.svg").read_text(encoding="utf-8")
-probed.write_text(svg.replace("</svg>", PROBE.replace("FRAMES", str(len(expected)))), encoding="utf-8")
-command = ["chromium", "--headless", "--user-data-dir=profile", "--dump-dom", probed.as_uri()]
-if os.geteuid() == 0:
-    command.append("--no-sandbox")  # Chromium won't otherwise start as root.
-page = subprocess.run(command, check=True, capture_output=True, encoding="utf-8", timeout=300).stdout
-
-seen = json.loads(re.search(r"BEGIN(\[.*\])END", page)[1])
-assert len(seen) == len(expected)
-for frame, (shown, logged) in enumerate(zip(seen, expected)):
-    assert shown == logged, f"frame {frame}: the picture has {shown}, but the log has {logged}"
+for each in SCENES:
+    check(each)

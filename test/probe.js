@@ -1,0 +1,46 @@
+// browser.py puts this in the SVG. It seeks to each of TIMES, and reports what the browser has
+// drawn there, in the phone's pixels.
+const root = document.documentElement;
+root.setAttribute('width', 390);
+root.setAttribute('height', 844);
+
+const all = (selector, within = document) => [...within.querySelectorAll(selector)];
+const visible = selector => all(selector).filter(each => getComputedStyle(each).visibility == 'visible');
+
+function box(element, down = 0) {
+  const { x, y, width, height } = element.getBBox();
+  return { left: x, right: x + width, top: y + down, bottom: y + height + down };
+}
+
+// `edges` has the left of each UTF-16 unit, and then the right of the last.
+function line(text, down = 0) {
+  const size = text.getNumberOfChars();
+  const edges = Array.from({ length: size }, (_, at) => text.getStartPositionOfChar(at).x);
+  if (size > 0) edges.push(text.getEndPositionOfChar(size - 1).x);
+  return { text: text.textContent, edges, ...box(text, down) };
+}
+
+function bubble(use) {
+  const shape = document.querySelector(use.getAttribute('href'));
+  const outline = shape.querySelector('rect');
+  const down = use.getBoundingClientRect().top - outline.getBBox().y;
+  return { lines: all('text', shape).map(text => line(text, down)), ...box(outline, down) };
+}
+
+const suggestion = slot => ({ word: line(slot.nextElementSibling), ...box(slot) });
+const caret = bar => ({ opacity: Number(getComputedStyle(bar.parentNode).opacity), ...box(bar) });
+
+const animations = document.getAnimations();
+for (const animation of animations) animation.pause();
+const frames = TIMES.map(time => {
+  for (const animation of animations) animation.currentTime = time;
+  return {
+    fields: visible(':root > g > rect[stroke]').map(field => box(field)),
+    lines: visible(':root > g > text[textLength]:not([text-anchor])').map(text => line(text)),
+    carets: visible('rect[width="2"]').map(caret),
+    bubbles: visible('use').map(bubble),
+    suggestions: visible('rect[width="162"]').map(suggestion),
+  };
+});
+const labels = all(':root > text').map(text => line(text));
+root.textContent = JSON.stringify({ frames, labels });

@@ -21,6 +21,19 @@ Options is cli.Cli {
   scene as "SCENE", svg as "--svg FILE", log as "--log FILE", seed as "--seed N"
 }
 
+// Nothing is saved until both names have been found not to be the scene's, and every cue is made.
+claim before io.save_or_print(out, _) {
+  any io.read_text(source, _) returned _ {
+    out is some(path) and is_same(source, path) returned false
+  } and performance.perform returned _
+}
+
+claim never uses files except [files.read, io.save_or_print]
+
+// The take depends on nothing but the command line and the scene.
+claim never uses Clock
+claim never uses Random
+
 data Failure { exit_code: u8, message: Text }
 
 const too_late: u8 = 1
@@ -81,7 +94,12 @@ fn run(options: Options) {
 
   svg = picture.draw(script, screen.film(takes, script.rate))
   log = key_log.write(takes, script.rate)
-  save(options.svg.path(), svg, options.log.path(), log) catch e {
+  {
+    save(options.svg.path(), svg, options.log.path(), log)
+
+    // A link to a file that didn't exist yet is only now seen to be that file.
+    check_names_differ(options)
+  } catch io.Error(e) {
     fail Failure { exit_code: not_saved, message: "{e}" }
   }
 

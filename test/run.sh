@@ -24,7 +24,22 @@ expect_text keys.csv '240,10.000,send,Sorry'
 
 ln -s scene link
 expect_exit 2 scene --svg phone.svg --log link
+ln scene hard
+expect_exit 2 scene --svg hard --log keys.csv
+expect_exit 2 link --svg scene --log keys.csv
 expect_text scene 'draft: Fine'
+
+# This link leads to where the other output is about to be.
+ln -s new.csv dangling
+expect_exit 2 scene --svg dangling --log new.csv
+expect_text err 'have to be different files'
+
+expect_exit 0 scene --svg again.svg --log again.csv
+cmp phone.svg again.svg
+cmp keys.csv again.csv
+
+expect_exit 0 scene --svg phone.svg --log /dev/stdout
+cmp out keys.csv
 
 expect_exit 3 scene --svg phone.svg --log missing/keys.csv
 

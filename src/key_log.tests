@@ -44,8 +44,8 @@ test "replaying the log gives every draft in order, and each message on its fram
   sample: Sample,
 ) {
   staged = sample.stage()
-  rows = replay(log_of(staged.script, sample.seed))
-  expect story_of(rows) == staged.story
+  rows = replay(log_of("{staged.script}draft: Never mind\nend 999999999", sample.seed))
+  expect story_of(rows) == staged.story + ["draft: Never mind", "end 999999999"]
   for row in rows {
     ms = F64(row.frame) * 1e6 / F64(sample.fps.thousandths)
     expect row.seconds.to_float() is some(seconds) and (seconds * 1000.0 - ms).abs() < 0.501

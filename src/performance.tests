@@ -91,6 +91,18 @@ test "top speed is two frames a key for a nervous typist at 24 fps" {
   expect earliest_frame("draft: hi\nsend 0") == 12
 }
 
+test "at top speed, each part of a revision takes what README.md says" {
+  script =
+    "fps: 1000\ndraft: It was all my fault\nreceive 9000: ?\ndraft: He was all my fault\nsend"
+  played = takes_of("{script} {earliest_frame("{script} 9001")}")[1]
+
+  // Five steps of the cursor, two backspaces, two keys, the draft and the send.
+  expect List.filled_by(
+    played.frames.size,
+    at => played.frames[at] - (played.frames.get(at - 1) else 9000),
+  ) == [240, 40, 40, 40, 40, 160, 40, 160, 80, 1, 160]
+}
+
 test "a stubborn typist moves the cursor when there's no time to retype" {
   script = "mood: tipsy\n{regret}\nsend"
   expect takes_of("{script} {earliest_frame("{script} 1")}")[0].manner == :direct

@@ -130,6 +130,14 @@ test "the screen agrees with the log while the field scrolls, and through lines 
   check_against_log("draft: First{middle} last\ndraft: Once{middle} more\nsend 9000", 1)
 }
 
+test "a cursor between two lines is at the start of the second" {
+  (first, second) = ("W".repeat(16), "WWW and so on and so on")
+  script = "draft: {first} {second}\ndraft: {first} MMM {second}\nsend 9000"
+  check_against_log(script, 1)
+  expect film(takes_of(script, 1), Rate.standard()).spans
+    .any(span => span.from > 0 and span.sprite == :caret(0, 0) and span.until is not none)
+}
+
 test "a bubble appears on its cued frame" {
   shot = film(takes_of(quarrel, 1), Rate.standard())
   expect [0, 1499, 1500].map(frame => shot.message_count_at(frame)) == [[1], [1], [2]]

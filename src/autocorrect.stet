@@ -19,9 +19,18 @@ pub fn Autocorrect.new(words: [Text]) -> Autocorrect {
     }
   }
 
+  claim every word in words {
+    any listed in result.unused { listed.plain == lower(glyphs_of(word)) }
+  }
+
   var unused = List<Listed>(), seen = Set<List<Glyph>>()
-  for word in words {
+  for at, word in words {
     invariant every listed in unused { seen.has(listed.plain) }
+    invariant every plain in seen {
+      any listed in unused { listed.plain == plain }
+    }
+
+    invariant every done in words[..at] { seen.has(lower(glyphs_of(done))) }
 
     glyphs = glyphs_of(word)
     plain = lower(glyphs)

@@ -9,6 +9,10 @@ pub data Draft { glyphs: List<Glyph>, mood: Mood }
 pub type Cue = send | receive(List<Glyph>) | end
 
 pub fn Cue.action(self) -> Action {
+  // The claims about cues are stated by this function, so it needs its own.
+  claim (result is :send) == (self is :send) and (result is :end) == (self is :end)
+  claim if self is :receive(message) { result == :receive(message) }
+
   match self {
     :send => :send
     :receive(message) => :receive(message)

@@ -64,19 +64,44 @@ The `reason` is `script`, or `slip` or `autocorrect` from a mistake until it's n
 
 ## What's proved, and what's tested
 
-Proved, of the keystrokes for any scene and seed that the command accepts:
-- Replaying them shows every draft exactly, and in order.
-- Each message that's sent is exactly the last draft before its cue, so no slip goes out.
-- Each cue falls on its frame, and each keystroke has a frame of its own between its cues.
+The proofs start from the scene as it was read, hold for any seed, and cover the runs that don't crash.
 
-It's also proved that wrapping loses no character, and that no line is more than a space wider than
-its room, going by the program's own table of widths.
+**The keystrokes.** It's proved that:
+- Replaying them shows every draft exactly, and in order. No stroke backspaces past the start of the
+  field, puts the cursor past its end, or autocorrects more characters than there are.
+- Each message that's sent is exactly the last draft before its cue, so no slip goes out. Nothing is
+  sent or received that wasn't cued.
+- Each cue falls on its frame, and each keystroke has a frame of its own, at no more than top speed.
+- A cue is refused if it's before the earliest frame, which the refusal names, and is made otherwise.
+  That's the frame on which the quicker of the typist's two faultless ways gets there from the cue before.
 
-Only tested:
-- Reading the scene, and writing the keystrokes as CSV. Generated scenes are replayed from their logs.
-- That a cue is refused only when it's before the earliest frame that the command names.
-- That slips land on touching keys, and that autocorrect picks close words from the list.
-- That the picture agrees with the log. Chromium checks every frame of the example.
-- That a seed repeats its take, and that the scene file is never overwritten.
+Only tested: reading the scene, writing the keystrokes as CSV, and that nothing crashes. Generated
+scenes are replayed from their logs. The proofs take the top speeds and the two ways from the program,
+so it's only tested that the speeds are those above, and that a cue isn't refused if there's time to
+delete the draft and type the next afresh.
+
+**Mistakes.** It's proved that when a slip is invented, its first character is another one, from a key
+that shares an edge with the one that was meant. It's also proved that when autocorrect is asked about
+a word, it gives a close word from the list and crosses that off, and passes only if no close word is
+left that would change it.
+
+Only tested, on the logs of generated scenes: where a layout's keys are, how case is matched, that the
+typist asks about the right key and each whole word, and that a word stays crossed off for the whole scene.
+
+**The picture.** It's proved that wrapping loses no character, that each line is laid out inside its
+bubble or the field, and that those fit across the screen. That goes by the program's own table of
+widths, and the SVG stretches each line to its width there.
+
+Only tested: that the picture agrees with the log, and that the SVG draws what was laid out. For
+generated scenes, the lines, caret, pressed key and messages of every frame are compared with the log
+before they're drawn. Chromium, if it's installed, then measures the example and the scenes in
+test/scenes, at every frame or, in a long scene, around each stroke. It reads the field, the caret's
+place and each bubble's words and side, and checks that no text spills out.
+
+**Files.** It's proved that nothing is saved after a refusal, or to a name that wasn't first checked
+against the scene's. The compiler checks that the command uses no clock and no luck but the seed's.
+Only tested: that the check of names sees through links, and that a seed repeats its files.
 
 The phone lays text out from left to right, so in Arabic or Hebrew the caret is in the wrong place.
+It has the widths of Helvetica or Arial for Western European, Greek and Russian letters. Others are
+estimates, so with those, or another font, a caret in the middle of a line may be a letter out.

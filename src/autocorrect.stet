@@ -125,13 +125,14 @@ fn distance(from: [Glyph], to: [Glyph]) -> Int {
 
   var row = List.filled_by(to.size + 1, n => n)
   for i, glyph in from {
-    invariant row.size == to.size + 1
     invariant every n in 0..row.size { row[n] == edits(from[..i], to[..n]) }
 
     var diagonal = replace(edit row[0], i + 1)
     for j, other in to {
       invariant row.size == to.size + 1 and diagonal == edits(from[..i], to[..j])
       invariant every n in 0..j + 1 { row[n] == edits(from[..i + 1], to[..n]) }
+
+      // The rest of the row is still that of the glyph before.
       invariant every n in j + 1..row.size { row[n] == edits(from[..i], to[..n]) }
 
       replaced = diagonal + if glyph == other { 0 } else { 1 }

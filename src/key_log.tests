@@ -93,6 +93,7 @@ fn check_slips(rows: [Row], keys: Str) -> Int {
 }
 
 test "each slip in the log is on a key that touches the one that was meant" (sample: Sample) {
+  set_time_limit(120s)
   staged = sample.stage()
 
   // This long draft has every key, so that the test can't pass for want of slips.

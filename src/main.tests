@@ -1,5 +1,5 @@
 // These tests run the real main on a simulated machine.
-import server/scenarios { CommandResult, read_file, run_command, write_file }
+import server/scenarios { CommandResult, main_host, read_file, run_command, write_file }
 
 const script = "draft: It's your fault\ndraft: It's my fault\nsend 400\n"
 
@@ -54,6 +54,17 @@ test "if one file can't be made, neither is saved" with scenarios {
   with_tool(() => {
     expect run_command(each("in --svg a --log no/b", "in --svg no/b --log a")).exit_code == 3
     expect read_file("a") is none
+  })
+}
+
+test "a disk with room for the log but not the SVG keeps the earlier take" with scenarios {
+  with_tool(() => {
+    expect run_command("in --svg a.svg --log a.csv") == CommandResult {}
+    earlier = (read_file("a.svg"), read_file("a.csv"))
+    main_host().edit_disk(disk => { disk.free_bytes = 5000 })
+    expect run_command("in --svg a.svg --log a.csv --seed 2")
+      == failure(3, "\"a.svg\": the disk is full")
+    expect (read_file("a.svg"), read_file("a.csv")) == earlier
   })
 }
 

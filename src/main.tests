@@ -68,6 +68,30 @@ test "a disk with room for the log but not the SVG keeps the earlier take" with 
   })
 }
 
+fn read_take(name: Str) -> (Text, Text) {
+  (read_file("{name}.svg") else panic("no SVG"), read_file("{name}.csv") else panic("no log"))
+}
+
+test "both files are replaced if there's room for both, and otherwise neither is" (
+  seed: u8,
+  percent: u8,
+  is_limit_per_file: Bool,
+) with scenarios {
+  with_tool(() => {
+    expect run_command("in --svg a.svg --log a.csv --seed 256") == CommandResult {}
+    expect run_command("in --svg b.svg --log b.csv --seed {seed}") == CommandResult {}
+    (earlier, later) = (read_take("a"), read_take("b"))
+    needed = if is_limit_per_file { later.0.size } else { later.0.size + later.1.size }
+    room = needed * percent / 100
+    main_host().edit_disk(disk => {
+      if is_limit_per_file { disk.max_file_size = room } else { disk.free_bytes = room }
+    })
+
+    exit_code = run_command("in --svg a.svg --log a.csv --seed {seed}").exit_code
+    expect (exit_code, read_take("a")) == if room >= needed { (0, later) } else { (3, earlier) }
+  })
+}
+
 test "a cue that leaves no time for mistakes gets a note" with scenarios {
   with_tool(() => {
     write_file("in", "receive 0: ?\ndraft: hi\nsend 13")

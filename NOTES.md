@@ -38,5 +38,7 @@
   above the keys is cut short or squeezed.
 - The picture changes a quarter of a frame before each frame begins, so that seeking to a frame is safe.
 - The log's text is exact, with nothing added to stop a spreadsheet from taking `=` for a formula.
+- If there's no room for one of the files, both stay as they were. A kill or a disk fault in the moment
+  between replacing the log and the SVG can leave them from different takes.
 - If one output is a link to the other, and neither exists yet, that's only noticed after saving. The
   command then exits with 2, and leaves the SVG there.

@@ -1,5 +1,6 @@
 // hesitate SCENE --svg FILE --log FILE
 import cli
+import file_changes
 import io
 import system
 import ./key_log
@@ -28,7 +29,19 @@ claim before io.save_or_print(out, _) {
   } and performance.perform returned _
 }
 
-claim never uses files except [files.read, io.save_or_print]
+claim before file_changes.save_by_writer(path, _, _) {
+  any io.read_text(source, _) returned _ { is_same(source, path) returned false }
+    and performance.perform returned _
+}
+
+// A Writer can only come from `save_by_writer`, so it writes to a name that was checked.
+claim never uses files except [
+  files.read,
+  io.save_or_print,
+  file_changes.save_by_writer,
+  file_changes.Writer.add,
+  file_changes.Writer.sync,
+]
 
 // The take depends on nothing but the command line and the scene.
 claim never uses Clock
@@ -68,12 +81,21 @@ fn is_same(first: Path, second: Path) -> Bool {
   io.is_same_file(first, second) or (io.is_within(first, second) and io.is_within(second, first))
 }
 
-// One save is inside the other, so that a bad name for either file leaves both as they were.
+// Neither file is replaced until both are on the disk, so that a bad name or a full disk doesn't
+// leave one take's log beside another's SVG.
 fn save(svg_path: Path, svg: Str, log_path: Path, log: Str) {
-  io.save_or_print(svg_path, add_svg => {
-    add_svg(svg)
-    io.save_or_print(log_path, add_log => add_log(log))
-  })
+  var is_file = false
+  file_changes.save_by_writer(svg_path, out => {
+    is_file = true
+    out.add(svg)
+    out.sync()
+    io.save_or_print(log_path, add => add(log))
+  }) catch e {
+    // These are how a pipe, a device or a link to one is refused. It can only be written directly.
+    if is_file or e.reason is not :invalid | :not_file | :denied { fail e }
+    io.save_or_print(svg_path, add => add(svg))
+    io.save_or_print(log_path, add => add(log))
+  }
 }
 
 fn run(options: Options) {

@@ -40,6 +40,18 @@ cmp keys.csv again.csv
 
 expect_exit 0 scene --svg phone.svg --log /dev/stdout
 cmp out keys.csv
+ln -s /dev/stdout printer
+for stream in /dev/stdout printer; do
+  expect_exit 0 scene --svg "$stream" --log "${stream##*/}.csv"
+  cmp out phone.svg
+  cmp "${stream##*/}.csv" keys.csv
+done
+
+mkfifo pipe
+timeout 60 cat pipe > piped.svg &
+expect_exit 0 scene --svg pipe --log keys.csv
+wait
+cmp piped.svg phone.svg
 
 expect_exit 3 scene --svg phone.svg --log missing/keys.csv
 

@@ -29,10 +29,18 @@ expect_exit 2 scene --svg hard --log keys.csv
 expect_exit 2 link --svg scene --log keys.csv
 expect_text scene 'draft: Fine'
 
-# This link leads to where the other output is about to be.
+# These links lead to where the other output is about to be.
 ln -s new.csv dangling
-expect_exit 2 scene --svg dangling --log new.csv
-expect_text err 'have to be different files'
+ln -s dangling chained
+for pair in 'dangling new.csv' 'new.csv dangling' 'chained new.csv' 'chained dangling'; do
+  expect_exit 2 scene --svg "${pair% *}" --log "${pair#* }"
+  expect_text err 'have to be different files'
+  test ! -e new.csv || { echo "$pair: a file was saved, though the names were refused"; exit 1; }
+done
+
+expect_exit 0 scene --svg dangling --log keys.csv
+test -L dangling
+cmp new.csv phone.svg
 
 expect_exit 0 scene --svg again.svg --log again.csv
 cmp phone.svg again.svg
@@ -52,6 +60,10 @@ timeout 60 cat pipe > piped.svg &
 expect_exit 0 scene --svg pipe --log keys.csv
 wait
 cmp piped.svg phone.svg
+
+# A shell's >(command) names a pipe by its descriptor.
+"$PROGRAM" scene --svg /dev/fd/3 --log keys.csv 3>&1 > /dev/null | cmp - phone.svg
+"$PROGRAM" scene --svg phone.svg --log /dev/fd/3 3>&1 > /dev/null | cmp - keys.csv
 
 expect_exit 3 scene --svg phone.svg --log missing/keys.csv
 

@@ -40,5 +40,5 @@
 - The log's text is exact, with nothing added to stop a spreadsheet from taking `=` for a formula.
 - If there's no room for one of the files, both stay as they were. A kill or a disk fault in the moment
   between replacing the log and the SVG can leave them from different takes.
-- If one output is a link to the other, and neither exists yet, that's only noticed after saving. The
-  command then exits with 2, and leaves the SVG there.
+- On a disk that ignores case, new outputs whose names differ only in case are only noticed after
+  saving. The command then exits with 2, and leaves the SVG there.

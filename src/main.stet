@@ -1,6 +1,7 @@
 // hesitate SCENE --svg FILE --log FILE
 import cli
 import file_changes
+import file_details
 import io
 import system
 import ./key_log
@@ -76,9 +77,14 @@ fn check_names_differ(options: Options) {
   }
 }
 
-// `is_within` covers files that don't exist yet.
+// Files that don't exist yet are compared by where they'd be saved.
 fn is_same(first: Path, second: Path) -> Bool {
-  io.is_same_file(first, second) or (io.is_within(first, second) and io.is_within(second, first))
+  if io.stat(first) is not none or io.stat(second) is not none {
+    return io.is_same_file(first, second)
+  }
+
+  (one, other) = (file_details.resolve_link(first), file_details.resolve_link(second))
+  io.is_within(one, other) and io.is_within(other, one)
 }
 
 // Neither file is replaced until both are on the disk, so that a bad name or a full disk doesn't
@@ -100,8 +106,9 @@ fn save(svg_path: Path, svg: Str, log_path: Path, log: Str) {
 
 fn run(options: Options) {
   text = {
+    contents = io.read_text(options.scene.path())
     check_names_differ(options)
-    io.read_text(options.scene.path())
+    contents
   } catch io.Error(e) {
     fail Failure { exit_code: bad_input, message: "{e}" }
   }
@@ -119,7 +126,7 @@ fn run(options: Options) {
   {
     save(options.svg.path(), svg, options.log.path(), log)
 
-    // A link to a file that didn't exist yet is only now seen to be that file.
+    // On a disk that ignores case, two new names may only now be seen to be one file.
     check_names_differ(options)
   } catch io.Error(e) {
     fail Failure { exit_code: not_saved, message: "{e}" }

@@ -50,6 +50,14 @@ test "no file is saved over another" with scenarios {
   })
 }
 
+test "two names for one new file are reported on a disk that ignores case" with scenarios {
+  with_tool(() => {
+    main_host().edit_disk(disk => { disk.ignores_case = true })
+    expect run_command("in --svg take --log Take")
+      == failure(2, "SCENE, --svg and --log have to be different files")
+  })
+}
+
 test "if one file can't be made, neither is saved" with scenarios {
   with_tool(() => {
     expect run_command(each("in --svg a --log no/b", "in --svg no/b --log a")).exit_code == 3

@@ -86,6 +86,15 @@ test "a cue isn't refused if there's time to delete the draft and type the next 
   expect earliest_frame("{start}{ending}") <= earliest_frame("{start}draft:\n{ending}")
 }
 
+test "a cue isn't refused for want of time to hop between many changes" {
+  first = "furious and so and so and furious and absolutely and heartbroken"
+  second = "I and absolutely and disappointed and selfish and I and so"
+  start = "fps: 15\nmood: calm\ndraft: {first}\nreceive 1000: ?\n"
+  ending = "draft: {second}\nsend 1133"
+  expect refusal("{start}draft:\n{ending}", 1) is none
+  expect refusal("{start}{ending}", 1) is none
+}
+
 test "top speed is two frames a key for a nervous typist at 24 fps" {
   // 6 frames to begin, 2 for the second key, 1 to stop and 4 to reach the button, from frame -1.
   expect earliest_frame("draft: hi\nsend 0") == 12

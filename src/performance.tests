@@ -43,9 +43,9 @@ table top_speed_ms(mood: Mood) -> Int {
 }
 
 // The frames that so many half keystrokes take at top speed.
-fn halves(count: Int, mood: Mood, fps: Fps) -> Int {
+fn halves(count: Int, mood: Mood, thousandths: Int) -> Int {
   ms = top_speed_ms(mood) * count / 2
-  max((ms * fps.thousandths + 500_000) / 1_000_000, 1)
+  max((ms * thousandths + 500_000) / 1_000_000, 1)
 }
 
 test "the earliest frame for typing, deleting and typing again is what README.md works out to" (
@@ -69,10 +69,11 @@ test "the earliest frame for typing, deleting and typing again is what README.md
     """
   run = [(regretted, typing, 2), (regretted, deleting, 1), (sent, retyping, 2)]
   drafting = run.sum(((text, mood, pace)) => {
-    halves(6, mood, fps) + (unicode.grapheme_count(text) - 1) * halves(pace, mood, fps) + 1
+    keys = unicode.grapheme_count(text)
+    halves(6, mood, fps.thousandths) + (keys - 1) * halves(pace, mood, fps.thousandths) + 1
   })
 
-  expect earliest_frame(script) == drafting + halves(4, sending, fps) - 1
+  expect earliest_frame(script) == drafting + halves(4, sending, fps.thousandths) - 1
 }
 
 test "a cue isn't refused if there's time to delete the draft and type the next afresh" (
@@ -84,6 +85,45 @@ test "a cue isn't refused if there's time to delete the draft and type the next 
   start = "fps: {fps.text}\nmood: {mood.name}\ndraft: {phrase(first)}\nreceive 500000: ?\n"
   ending = "draft: {phrase(second)}?\nsend 500001"
   expect earliest_frame("{start}{ending}") <= earliest_frame("{start}draft:\n{ending}")
+}
+
+// Some text that a revision keeps, and then a word that it changes.
+data Hop { kept: Length, removed: Length, added: Length }
+type Length = Int where 0 <= it <= 12
+type WholeRate = Int where 1 <= it <= 120
+
+// Works out from README.md's speeds when backspacing to the first change and retyping would finish.
+fn check_against_retyping(hops: [Hop], mood: Mood, fps: Int) {
+  var first = "", second = ""
+  for hop in hops {
+    first += "-{"k".repeat(hop.kept)} {"r".repeat(hop.removed)}"
+    second += "-{"k".repeat(hop.kept)} {"a".repeat(hop.added)}"
+  }
+
+  (regretted, sent) = ("{first}!", "{second}?")
+  shared = regretted.bytes.common_prefix(sent.bytes).size
+  rate = fps * 1000
+  erasing = halves(6, mood, rate) + (regretted.size - shared - 1) * halves(1, mood, rate)
+  typing = halves(4, mood, rate) + (sent.size - shared - 1) * halves(2, mood, rate)
+  start = "fps: {fps}\nmood: {mood.name}\ndraft: {regretted}\nreceive 500000: ?\n"
+  expect earliest_frame("{start}draft: {sent}\nsend 500001")
+    <= 500_000 + erasing + typing + 1 + halves(4, mood, rate)
+}
+
+test "a cue isn't refused if there's time to backspace to the first change and retype" (
+  hops: List<Hop>,
+  mood: Mood,
+  fps: WholeRate,
+) {
+  check_against_retyping(hops.first_items(12), mood, fps)
+}
+
+// Rounding favors retyping only at a few rates and spacings, which a random draw seldom meets.
+test "there's always time to retype if README.md says so, at every rate and spacing" {
+  set_time_limit(120s)
+  (mood, kept) = (each(Mood.all), each(0..=8))
+  hops = List.filled(8, Hop { kept, removed: 8, added: 8 })
+  for fps in 1..=60 { check_against_retyping(hops, mood, fps) }
 }
 
 test "a cue isn't refused for want of time to hop between many changes" {

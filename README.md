@@ -73,12 +73,13 @@ The proofs start from the scene as it was read, hold for any seed, and cover the
   sent or received that wasn't cued.
 - Each cue falls on its frame, and each keystroke has a frame of its own, at no more than top speed.
 - A cue is refused if it's before the earliest frame, which the refusal names, and is made otherwise.
-  That's the frame on which the quicker of the typist's two faultless ways gets there from the cue before.
+  That's when the quickest of three faultless ways gets there from the cue before: the mood's own,
+  moving the cursor to each change, or retyping all that's between the changes.
 
 Only tested: reading the scene, writing the keystrokes as CSV, and that nothing crashes. Generated
-scenes are replayed from their logs. The proofs take the top speeds and the two ways from the program,
+scenes are replayed from their logs. The proofs take the top speeds and the three ways from the program,
 so it's only tested that the speeds are those above, and that a cue isn't refused if there's time to
-delete the draft and type the next afresh.
+backspace to the first change and retype, or to delete the draft and type the next afresh.
 
 **Mistakes.** It's proved that when a slip is invented, its first character is another one, from a key
 that shares an edge with the one that was meant. It's also proved that when autocorrect is asked about

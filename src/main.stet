@@ -61,10 +61,10 @@ fn lateness(late: TooLate) -> Text {
 
 // What the typist gave up to make a cue.
 table sacrifice(manner: Manner) -> Str? {
-  :natural             => none
-  :careful             => "some slips"
-  :steady              => "slips"
-  :flawless or :direct => "slips and autocorrections"
+  :natural                       => none
+  :careful                       => "some slips"
+  :steady                        => "slips"
+  :flawless or :direct or :blunt => "slips and autocorrections"
 }
 
 fn check_names_differ(options: Options) {

@@ -151,13 +151,8 @@ fn perform_passage(
   for at, manner in Manner.all {
     // The cue is made by one of the manners that are still to be tried.
     invariant at <= Int(Manner.flawless)
-      or (at == Int(Manner.direct)
-        and previous + rushed_frames(
-          rehearse(:direct, scene.layout, start, drafts, cue).strokes,
-          drafts,
-          mood,
-          scene.rate,
-        ) <= passage.frame)
+      or (at <= Int(Manner.direct) and is_in_time(:direct, scene, passage, start, previous))
+      or (at <= Int(Manner.blunt) and is_in_time(:blunt, scene, passage, start, previous))
 
     var attempt = Typist { manner, layout: scene.layout, autocorrect, rng: random.new(rng.next()) }
     recording = if manner.makes_mistakes() {
@@ -178,6 +173,18 @@ fn perform_passage(
   fail NoTime { earliest }
 }
 
+// Whether a manner that makes no mistakes gets to the passage's cue at top speed.
+spec fn is_in_time(
+  manner: Manner,
+  scene: Scene,
+  passage: Passage,
+  start: Field,
+  previous: Int,
+) -> Bool {
+  strokes = rehearse(manner, scene.layout, start, passage.drafts, passage.cue).strokes
+  previous + rushed_frames(strokes, passage.drafts, passage.mood, scene.rate) <= passage.frame
+}
+
 // At top speed the typing looks mechanical, so mistakes are only kept if they fit at this pace.
 fn brisk_frames(gaps: [Gap]) -> Int { gaps.sum(gap => 2 * gap.least + gap.usual) / 3 }
 
@@ -193,9 +200,13 @@ fn frames_needed(
 ) -> Int {
   flawless = rehearse(:flawless, layout, start, drafts, cue)
   direct = rehearse(:direct, layout, start, drafts, cue)
+  blunt = rehearse(:blunt, layout, start, drafts, cue)
   min(
     rhythm.fewest_frames(flawless.strokes, drafts, mood, rate),
-    rhythm.fewest_frames(direct.strokes, drafts, mood, rate),
+    min(
+      rhythm.fewest_frames(direct.strokes, drafts, mood, rate),
+      rhythm.fewest_frames(blunt.strokes, drafts, mood, rate),
+    ),
   )
 }
 

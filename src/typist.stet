@@ -9,13 +9,14 @@ import ./revision
 import ./scene { Cue, Draft }
 import ./slips
 
-// The ways to play a passage, from the one that's best to watch to the one that's quickest.
-pub table Manner | slip_percent: Int | has_autocorrect: Bool | is_direct: Bool {
-  natural        | 100               | true                  | false
-  careful        | 40                | true                  | false
-  steady         | 0                 | true                  | false
-  flawless       | 0                 | false                 | false
-  direct         | 0                 | false                 | true
+// The ways to play a passage, from the one that's best to watch to those that are quickest.
+pub table Manner | slip_percent: Int | has_autocorrect: Bool {
+  natural        | 100               | true
+  careful        | 40                | true
+  steady         | 0                 | true
+  flawless       | 0                 | false
+  direct         | 0                 | false
+  blunt          | 0                 | false
 }
 
 pub fn Manner.makes_mistakes(self) -> Bool { @slip_percent > 0 or @has_autocorrect }
@@ -23,8 +24,15 @@ pub fn Manner.makes_mistakes(self) -> Bool { @slip_percent > 0 or @has_autocorre
 // One attempt at a passage.
 pub data Typist { manner: Manner, layout: read Layout, autocorrect: Autocorrect, rng: Rng }
 
-// A direct typist moves the cursor whenever that's quicker than retyping, whatever the mood.
-const direct_patience = 2
+// How many good glyphs the typist would rather retype than move the cursor. Whatever the mood, a
+// direct typist moves it past all but a few, and a blunt one never moves it between changes.
+fn Manner.patience(self, mood: Mood, field: Field) -> Int {
+  match self {
+    :natural | :careful | :steady | :flawless => mood.patience
+    :direct => 2
+    :blunt => field.before.size + field.after.size
+  }
+}
 
 // What's in the field when the cue after `drafts` comes.
 pub spec fn last_draft(start: Field, drafts: [Draft]) -> [Glyph] {
@@ -66,7 +74,7 @@ fn Typist.revise(edit self, edit recording: Recording, draft: Draft) {
   claim recording.field.before + recording.field.after == draft.glyphs
   claim recording.only_edited_since(old recording)
 
-  patience = if @manner.is_direct { direct_patience } else { draft.mood.patience }
+  patience = @manner.patience(draft.mood, recording.field)
   for step in revision.plan(recording.field, draft.glyphs, patience) {
     @rewrite(edit recording, step.spared, draft.glyphs[..step.finished], draft.mood)
   }

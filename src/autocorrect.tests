@@ -25,6 +25,12 @@ test "a word isn't swapped for itself, and the listed word is then kept for late
   expect corrected("οδος", "ΟΔΟΣ οδοί") == "ΟΔΟΣ οδος"
 }
 
+test "a word isn't swapped for itself with its accent or apostrophe encoded another way" {
+  expect corrected("caf\u{e9}", "cafe\u{301} cafe") == "cafe\u{301} caf\u{e9}"
+  expect corrected("don't", "don’t won’t") == "don’t don't"
+  expect corrected("οδ\u{3cc}ς", "ΟΔΟ\u{301}Σ") == "ΟΔΟ\u{301}Σ"
+}
+
 test "one letter in three may differ, up to three letters" {
   expect corrected("abxx", "abc abcd abcde abxxef") == "abc abcd abcde abxx"
   expect corrected("abcdefghi", "abcdexyz abcdefxyz") == "abcdexyz abcdefghi"

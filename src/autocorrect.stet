@@ -3,7 +3,7 @@ import unicode
 import ./field { Glyph, glyphs_of }
 import ./keyboard { capital, is_capital }
 
-// A word from the list. `plain` is how it's compared, whatever its case.
+// A word from the list. `plain` is how it's compared.
 data Listed { glyphs: List<Glyph>, plain: List<Glyph> }
 
 // Each listed word butts in only once, as if the phone learned from being put right.
@@ -15,12 +15,12 @@ pub type Autocorrect { unused: List<Listed> }
 pub fn Autocorrect.new(words: [Text]) -> Autocorrect {
   claim every listed in result.unused {
     any word in words {
-      listed.glyphs == glyphs_of(word) and listed.plain == lower(listed.glyphs)
+      listed.glyphs == glyphs_of(word) and listed.plain == plain_form(listed.glyphs)
     }
   }
 
   claim every word in words {
-    any listed in result.unused { listed.plain == lower(glyphs_of(word)) }
+    any listed in result.unused { listed.plain == plain_form(glyphs_of(word)) }
   }
 
   var unused = List<Listed>(), seen = Set<List<Glyph>>()
@@ -30,10 +30,10 @@ pub fn Autocorrect.new(words: [Text]) -> Autocorrect {
       any listed in unused { listed.plain == plain }
     }
 
-    invariant every done in words[..at] { seen.has(lower(glyphs_of(done))) }
+    invariant every done in words[..at] { seen.has(plain_form(glyphs_of(done))) }
 
     glyphs = glyphs_of(word)
-    plain = lower(glyphs)
+    plain = plain_form(glyphs)
     if seen.has(plain) { continue }
     seen.add(plain)
     unused.push(Listed { glyphs, plain })
@@ -50,12 +50,12 @@ spec fn is_close(typed: [Glyph], listed: [Glyph]) -> Bool {
 // The closest unused word that differs from `word`, if it's close enough. Ties go to the one that's
 // listed first.
 pub fn Autocorrect.swap(edit self, word: [Glyph]) -> List<Glyph>? {
-  spec typed = lower(word)
+  spec typed = plain_form(word)
   spec list = old @unused
 
   // What's swapped in is a close word from the list, which is then crossed off.
   claim if result is some(swapped) {
-    swapped != word and any at in 0..list.size {
+    plain_form(swapped) != typed and any at in 0..list.size {
       is_close(typed, list[at].plain)
         and swapped == with_case_of(word, list[at].glyphs)
         and @unused == list.without(at)
@@ -65,11 +65,11 @@ pub fn Autocorrect.swap(edit self, word: [Glyph]) -> List<Glyph>? {
   // A word is left alone only if no close word would change it.
   claim if result is none {
     @unused == list and every listed in list {
-      if is_close(typed, listed.plain) { with_case_of(word, listed.glyphs) == word }
+      if is_close(typed, listed.plain) { not would_change(word, listed.glyphs) }
     }
   }
 
-  plain = lower(word)
+  plain = plain_form(word)
   allowed = min(word.size / 3, 3)
   var best: Int? = none, best_distance = allowed + 1
   for at, listed in @unused {
@@ -77,20 +77,18 @@ pub fn Autocorrect.swap(edit self, word: [Glyph]) -> List<Glyph>? {
     invariant if best is some(found) {
       0 <= found < at
         and is_close(typed, list[found].plain)
-        and with_case_of(word, list[found].glyphs) != word
+        and would_change(word, list[found].glyphs)
     }
 
     invariant if best is none {
       best_distance == allowed + 1 and every i in 0..at {
-        if is_close(typed, list[i].plain) { with_case_of(word, list[i].glyphs) == word }
+        if is_close(typed, list[i].plain) { not would_change(word, list[i].glyphs) }
       }
     }
 
     if (listed.plain.size - word.size).abs() >= best_distance { continue }
     apart = distance(plain, listed.plain)
-
-    // Words that differ may have the same capitals, as οδοσ and οδος do.
-    if 0 < apart < best_distance and with_case_of(word, listed.glyphs) != word {
+    if 0 < apart < best_distance and would_change(word, listed.glyphs) {
       best = at
       best_distance = apart
     }
@@ -99,7 +97,15 @@ pub fn Autocorrect.swap(edit self, word: [Glyph]) -> List<Glyph>? {
   with_case_of(word, @unused.remove(try best).glyphs)
 }
 
-fn lower(word: [Glyph]) -> List<Glyph> { word.map(glyph => unicode.lower_simple(glyph)) }
+// Words are compared without their case, and however their accents and apostrophes are encoded.
+fn plain_form(word: [Glyph]) -> List<Glyph> {
+  word.map(glyph => if glyph == "’" { "'" } else { unicode.nfc(unicode.lower_simple(glyph)) })
+}
+
+// Words that differ may have the same capitals, as οδοσ and οδος do.
+fn would_change(word: [Glyph], listed: [Glyph]) -> Bool {
+  plain_form(with_case_of(word, listed)) != plain_form(word)
+}
 
 fn with_case_of(word: [Glyph], listed: [Glyph]) -> List<Glyph> {
   is_shouted =

@@ -19,7 +19,7 @@ pub type LayoutError = unknown | repeated(Glyph)
 
 // Reads a layout's name, or its rows from the top with spaces between them.
 pub fn Layout.parse(text: Str) -> Layout {
-  lower = unicode.lower_simple(text)
+  lower = unshifted(text)
   rows = (Named.from_name(lower)?.rows else lower[..]).words().map(glyphs_of)
   if rows.size < 2 { fail LayoutError.unknown }
 
@@ -35,6 +35,9 @@ pub fn Layout.parse(text: Str) -> Layout {
   Layout { keys, row_sizes: rows.map(row => row.size) }
 }
 
+// Text as it's printed on the keys: in lower case, and with each accent joined to its letter.
+fn unshifted(text: Str) -> Text { unicode.nfc(unicode.lower_simple(text)) }
+
 pub fn is_capital(glyph: Str) -> Bool { unicode.lower_simple(glyph) != glyph }
 
 // Leaves alone a letter such as ß, whose capital is two letters.
@@ -46,11 +49,11 @@ pub fn capital(glyph: Str) -> Glyph {
 
 // The key that types `glyph`, with or without shift.
 pub fn Layout.key_for(self, glyph: Str) -> Key? {
-  spec plain = unicode.lower_simple(glyph)
+  spec plain = unshifted(glyph)
   claim if result is some(key) { @keys.has(key) and key.glyph == plain }
   claim (result is none) == every key in @keys { key.glyph != plain }
 
-  lower = unicode.lower_simple(glyph)
+  lower = unshifted(glyph)
   @keys.first_where(key => key.glyph == lower)
 }
 

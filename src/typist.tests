@@ -82,3 +82,14 @@ test "autocorrect waits for the end of a word, and sees all of it" {
   expect keys("words: latte\ndraft: lateness\nsend 9", :steady) == "lateness/!"
   expect keys("words: latte\ndraft: la\ndraft: late\nsend 9", :steady) == "la/te(latte)<<e/!"
 }
+
+test "quotation marks aren't part of a word, but an apostrophe inside one is" {
+  expect keys("words: sorry\ndraft: ‘sorry’\nsend 9", :steady) == "‘sorry’/!"
+  expect keys("words: latte\ndraft: 'late'\nsend 9", :steady) == "'late(latte)'<<<e'/!"
+  expect keys("words: dot\ndraft: don't\nsend 9", :steady) == "don't/!"
+  expect keys("words: won't\ndraft: don't\nsend 9", :steady) == "don't(won't)<<<<<don't/!"
+}
+
+test "a Korean word is swapped like any other" {
+  expect keys("words: 사랑해\ndraft: 사과해\nsend 9", :steady) == "사과해(사랑해)<<과해/!"
+}

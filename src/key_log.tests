@@ -222,3 +222,30 @@ test "the mistakes are the same however the layout, the list and the draft are e
 
   expect mistakes[0] == mistakes[1]
 }
+
+// Two close words, in a script that puts spaces between its words.
+table Pair | typed: Str | listed: Str {
+  english  | "sorry"    | "worry"
+  short    | "its"      | "it"
+  joined   | "can’t"    | "cant"
+  french   | "l'été"    | "l'êté"
+  russian  | "прости"   | "просто"
+  hebrew   | "סליחה"    | "שליחה"
+  hindi    | "मतलब"     | "मतलबी"
+  korean   | "사과해"   | "사랑해"
+}
+
+const marks: List<Text> = characters("'’‘\"“”«»(),.!?-…*😢 ")
+
+test "a word is swapped whole and alone, whatever marks are around it" (
+  pair: Pair,
+  around: [List<u8>; 2],
+  seed: Int,
+) {
+  [opening, closing] = around.map(
+    picks => picks.first_items(2).map(n => marks[n % marks.size]).join("")
+  ) else panic("expected two")
+  script = "words: {pair.listed}\ndraft: I {opening}{pair.typed}{closing}\nsend 100000"
+  swaps = replay(log_of(script, seed)).filter(row => row.event == "autocorrect")
+  expect swaps.map(row => (row.removed.join(""), row.text)) == [("{pair.typed}", "{pair.listed}")]
+}

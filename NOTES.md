@@ -30,6 +30,8 @@
   they stand. So does `words`, but its lines add up.
 - A word is close to another if one letter in three differs, or fewer, up to three letters, whatever
   their case. So words of one or two letters are never swapped. Being on the list doesn't protect a word.
+- A word is a run of letters and digits, with any apostrophes inside it. One at either end is taken for
+  a quotation mark.
 - Words and keys match however an accent is encoded, and in words ' and ’ are the same letter. The
   drafts themselves are typed exactly as they were written.
 - A word that's listed twice counts once, whatever its case, and is spelled as it was first listed.

@@ -10,12 +10,16 @@ pub fn glyphs_of(text: Str) -> List<Glyph> {
   glyphs
 }
 
-// Whether a glyph can be part of a word. A wide character is taken to be a word by itself.
+// Whether a glyph can be part of a word. Chinese and Japanese have no spaces, so each of their
+// characters is taken to be a word by itself.
 pub fn is_wordlike(glyph: Str) -> Bool {
   (char, _) = glyph.bytes.decode_char(0) else return false
-  is_narrow = unicode.char_width(char) < 2
-  is_narrow and (unicode.is_letter(char) or char is '0'..='9' | '\'' | '’')
+  is_spaced = unicode.char_width(char) < 2 or unicode.script(char) is :hangul
+  is_spaced and (unicode.is_letter(char) or char is '0'..='9' or is_apostrophe(glyph))
 }
+
+// At either end of a word, this is taken to be a quotation mark.
+pub fn is_apostrophe(glyph: Str) -> Bool { glyph is "'" | "’" }
 
 pub type Action =
   | key(Glyph)
@@ -36,7 +40,8 @@ pub fn Field.text(self) -> Text { @glyphs().join("") }
 
 // The part of a word that comes just before the cursor.
 pub fn Field.word_so_far(self) -> [Glyph] {
-  @before[(@before.find_last_where(glyph => not is_wordlike(glyph)) else -1) + 1..]
+  quoted = @before[(@before.find_last_where(glyph => not is_wordlike(glyph)) else -1) + 1..]
+  quoted[(quoted.find_where(glyph => not is_apostrophe(glyph)) else quoted.size)..]
 }
 
 pub fn Field.apply(edit self, action: Action) {

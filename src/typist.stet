@@ -1,7 +1,7 @@
 // Works through a passage's drafts, key by key.
 import random { Rng }
 import ./autocorrect { Autocorrect }
-import ./field { Field, Glyph, is_wordlike }
+import ./field { Field, Glyph, is_apostrophe, is_wordlike }
 import ./keyboard { Layout }
 import ./mood { Mood }
 import ./recording { Recording }
@@ -128,7 +128,10 @@ fn Typist.fight_autocorrect(edit self, edit recording: Recording, upcoming: [Gly
 
 // The size of the word that ends at the cursor, or 0 if there's none or it isn't finished.
 fn finished_word_size(field: Field, upcoming: [Glyph]) -> Size {
-  if (upcoming.first() else field.after.first()) is some(next) and is_wordlike(next) { return 0 }
+  if field.before.last() is some(last) and is_apostrophe(last) { return 0 }
+  following = upcoming.first_where(glyph => not is_apostrophe(glyph))
+    else field.after.first_where(glyph => not is_apostrophe(glyph))
+  if following is some(next) and is_wordlike(next) { return 0 }
   field.word_so_far().size
 }
 

@@ -23,6 +23,17 @@ test "settings, comments and Windows text files" {
   expect scene.words == ["duck", "sorry", "worry"]
 }
 
+test "any kind of space parts the words and rows, and is dropped from the ends of a text" {
+  space = each(" ", "\u{a0}", "\u{202f}", "\u{3000}")
+  scene = parse(
+    "layout: ab{space}cd\nwords: worry,{space}latte\ndraft:{space}a{space}b{space}\nsend{space}9"
+  )
+  expect scene.words == ["worry", "latte"] and scene.layout.row_sizes == [2, 2]
+  expect scene.passages[0].drafts[0].glyphs.join("") == "a{space}b"
+  expect problem("draft: {space}\nsend 9").starts_with("2: there's nothing to send")
+  expect problem("receive 9: {space}") == "1: the message is empty"
+}
+
 test "a draft can be sent after a message has interrupted it" {
   expect problem("draft: a\nreceive 50: b\nsend 90") == "no problem"
 }

@@ -20,7 +20,7 @@ pub type LayoutError = unknown | repeated(Glyph)
 // Reads a layout's name, or its rows from the top with spaces between them.
 pub fn Layout.parse(text: Str) -> Layout {
   lower = unshifted(text)
-  rows = (Named.from_name(lower)?.rows else lower[..]).words().map(glyphs_of)
+  rows = unicode.words(Named.from_name(lower)?.rows else lower[..]).map(glyphs_of)
   if rows.size < 2 { fail LayoutError.unknown }
 
   var keys = List<Key>(), seen = Set<Glyph>()

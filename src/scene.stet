@@ -1,4 +1,5 @@
 // The scene that the filmmaker writes, and its parser.
+import unicode
 import ./field { Action, Glyph, glyphs_of }
 import ./frames { Frame, Rate }
 import ./keyboard { Layout }
@@ -49,7 +50,7 @@ pub fn parse(text: Str) -> Scene {
   var parser = Parser { scene: Scene { layout } }
   for line in text.trim_prefix("\u{feff}").lines() {
     parser.line += 1
-    parser.read_line(line.trim())
+    parser.read_line(unicode.trim(line))
   }
 
   parser.finish()
@@ -62,12 +63,12 @@ fn Parser.read_line(edit self, line: Str) {
   if @scene.passages.last()?.cue == :end { fail @error("nothing can follow the end") }
 
   (head, rest) = line.cut(':')
-  value = rest?.trim()
+  value = rest.map(text => unicode.trim(text))
   if value?.char_list().any(is_unprintable) == true {
     fail @error("a tab or another control character can't be shown on the phone")
   }
 
-  match (head.words().list(), value) {
+  match (unicode.words(head), value) {
     (["draft"], some(text)) => @add_draft(text)
     (["send", frame], none) => @add_cue(:send, frame)
     (["receive", frame], some(text)) => @add_cue(:receive(glyphs_of(text)), frame)
@@ -124,7 +125,7 @@ fn Parser.set_mood(edit self, name: Str) {
 }
 
 fn Parser.add_words(edit self, words: Str) {
-  for word in words.replace(",", " ").words() { @scene.words.push(word) }
+  for word in unicode.words(words.replace(",", " ")) { @scene.words.push(word) }
 }
 
 fn Parser.set(edit self, name: Str, value: Str) {

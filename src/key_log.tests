@@ -1,3 +1,4 @@
+import random
 import unicode
 import ./log_reader { Row, characters, replay }
 import ./performance
@@ -100,6 +101,41 @@ test "each slip in the log is on a key that touches the one that was meant" (sam
   every_key = "{sample.layout.rows} {unicode.upper(sample.layout.rows)} ".repeat(3)
   script = "{staged.script}mood: tipsy\ndraft: {every_key}\nsend 999999999"
   expect check_slips(replay(log_of(script, sample.seed)), sample.layout.rows) > 0
+}
+
+// A sign can't stand alone, but joins the letter before it.
+table Keycap   | plain: Str | shifted: Str | is_sign: Bool {
+  dotless      | "ı"        | "I"          | false
+  dotted       | "i"        | "İ"          | false
+  latin        | "a"        | "A"          | false
+  ringed       | "å"        | "Å"          | false
+  hindi        | "ब"        | "ब"          | false
+  hindi_vowel  | "\u{93e}"  | "\u{93e}"    | true
+  hindi_joiner | "\u{94d}"  | "\u{94d}"    | true
+  thai         | "ด"        | "ด"          | false
+  thai_tone    | "\u{e49}"  | "\u{e49}"    | true
+  emoji        | "👍🏽"       | "👍🏽"         | false
+}
+
+test "on a layout with signs and unusual capitals, slips touch and can be backspaced" (seed: Int) {
+  var caps = Keycap.all.list(), rng = random.new(seed)
+  rng.shuffle(edit caps)
+  layout = caps.chunks(5).map(row => row.map(cap => "{cap.plain}").join("")).join(" ")
+  draft = caps.filter(cap => not cap.is_sign).map(cap => "{cap.plain}{cap.shifted}").join("")
+  script = "layout: {layout}\nmood: tipsy\ndraft: {draft.repeat(12)}\nsend 100000"
+  rows = replay(log_of(script, seed))
+  runs = rows.chunks_by(row => row.reason == "slip")
+  expect runs.size > 1
+  for at, run in runs {
+    if run[0].reason != "slip" { continue }
+    expect run.all(row => characters(row.field.join("")) == row.field)
+
+    [hit, meant] = [run[0].text, runs[at + 1][run.size].text].map(text => {
+      caps.find_where(cap => text == cap.plain or text == cap.shifted) else panic("not a key")
+    }) else panic("expected two")
+
+    expect (hit / 5 - meant / 5).abs() + (hit % 5 - meant % 5).abs() == 1
+  }
 }
 
 // Whether adding, removing or replacing `limit` characters or fewer turns one into the other.

@@ -38,6 +38,9 @@
 - A slip or an autocorrection always changes the text, even where two letters share a capital, as σ and ς do.
 - Only characters on the layout's own keys slip. Others are typed as one long press, and shift isn't
   a keystroke in the log.
+- In a layout, a sign such as a Thai or Hindi vowel is a key of its own, but no slip lands on it. A letter
+  and its signs are typed as one keystroke.
+- On a layout with ı, I is the capital of that key and İ of i. Autocorrect always pairs I with i.
 - The field shows five lines, and then scrolls. A long contact name is cut short, and a long word
   above the keys is cut short or squeezed.
 - The picture changes a quarter of a frame before each frame begins, so that seeking to a frame is safe.

@@ -19,8 +19,8 @@ pub type LayoutError = unknown | repeated(Glyph)
 
 // Reads a layout's name, or its rows from the top with spaces between them.
 pub fn Layout.parse(text: Str) -> Layout {
-  lower = unshifted(text)
-  rows = unicode.words(Named.from_name(lower)?.rows else lower[..]).map(glyphs_of)
+  lower = unicode.lower_simple(text)
+  rows = unicode.words(Named.from_name(lower)?.rows else lower[..]).map(keys_in)
   if rows.size < 2 { fail LayoutError.unknown }
 
   var keys = List<Key>(), seen = Set<Glyph>()
@@ -35,8 +35,19 @@ pub fn Layout.parse(text: Str) -> Layout {
   Layout { keys, row_sizes: rows.map(row => row.size) }
 }
 
-// Text as it's printed on the keys: in lower case, and with each accent joined to its letter.
-fn unshifted(text: Str) -> Text { unicode.nfc(unicode.lower_simple(text)) }
+// An accent or the rest of an emoji stays with its key. A script's own sign, such as a Thai vowel,
+// is another key, though in text it joins the letter before it.
+fn keys_in(row: Str) -> List<Glyph> {
+  var keys = List<Glyph>()
+  for glyph in glyphs_of(row) {
+    for at, char in glyph.char_list() {
+      if at == 0 or unicode.script(char) is not :common | :inherited { keys.push("") }
+      keys[keys.size - 1].push_char(char)
+    }
+  }
+
+  keys.map(key => unicode.nfc(key))
+}
 
 pub fn is_capital(glyph: Str) -> Bool { unicode.lower_simple(glyph) != glyph }
 
@@ -47,13 +58,22 @@ pub fn capital(glyph: Str) -> Glyph {
   text
 }
 
+// In Turkish, I is the capital of ı, and İ is that of i.
+fn Layout.is_turkish(self) -> Bool { @keys.any(key => key.glyph == "ı") }
+
+// The glyph as it would be printed on a key.
+fn Layout.unshifted(self, glyph: Str) -> Glyph {
+  if glyph == "I" and @is_turkish() { return "ı" }
+  unicode.nfc(unicode.lower_simple(unicode.nfc(glyph)))
+}
+
 // The key that types `glyph`, with or without shift.
 pub fn Layout.key_for(self, glyph: Str) -> Key? {
-  spec plain = unshifted(glyph)
+  spec plain = @unshifted(glyph)
   claim if result is some(key) { @keys.has(key) and key.glyph == plain }
   claim (result is none) == every key in @keys { key.glyph != plain }
 
-  lower = unshifted(glyph)
+  lower = @unshifted(glyph)
   @keys.first_where(key => key.glyph == lower)
 }
 
@@ -72,15 +92,19 @@ spec fn share_an_edge(first: Key, second: Key) -> Bool {
 }
 
 // What the key types if shift is as it would be for `meant`.
-fn Key.typed_for(self, meant: Str) -> Glyph {
-  if is_capital(meant) { capital(@glyph) } else { @glyph }
+fn Layout.typed_for(self, key: Key, meant: Str) -> Glyph {
+  if not is_capital(meant) { return key.glyph }
+  if key.glyph == "i" and @is_turkish() { "İ" } else { capital(key.glyph) }
 }
+
+// False for a sign that would join a letter beside it, so that a backspace would remove both.
+fn Key.stands_alone(self) -> Bool { unicode.grapheme_count("a{@glyph}{@glyph}a") == 4 }
 
 // `hit` is another character than `meant`, from a key that shares an edge with its key.
 pub spec fn Layout.is_slip(self, meant: Str, hit: Glyph) -> Bool {
-  hit != meant
-    and @key_for(meant) is some(aim)
-    and any key in @keys { share_an_edge(key, aim) and hit == key.typed_for(meant) }
+  hit != meant and @key_for(meant) is some(aim) and any key in @keys {
+    share_an_edge(key, aim) and key.stands_alone() and hit == @typed_for(key, meant)
+  }
 }
 
 // What a thumb might type when it aims for `glyph`. Two keys can have the same capital, as σ and ς
@@ -89,5 +113,8 @@ pub fn Layout.neighbors(self, glyph: Str) -> List<Glyph> {
   claim every hit: Glyph { result.has(hit) == @is_slip(glyph, hit) }
 
   aim = @key_for(glyph) else return []
-  @keys.filter(key => key.touches(aim)).map(key => key.typed_for(glyph)).filter(hit => hit != glyph)
+  @keys
+    .filter(key => key.touches(aim) and key.stands_alone())
+    .map(key => @typed_for(key, glyph))
+    .filter(hit => hit != glyph)
 }

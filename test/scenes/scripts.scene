@@ -14,6 +14,8 @@ draft: Café ❤️ “déjà vu” — tonight at eight? 🇫🇷
 send 800
 draft: Λυπάμαι πολύ, ήμουν στο γραφείο όλο το βράδυ
 draft: Λυπάμαι λίγο, ήμουν στο γραφείο όλο το βράδυ
+draft: Sœur, cœur, vœu, dis-le, il lit, il rit
+draft: Sœur, cœur, vœu, lis-le, il lit, il rit
 draft: ごめん、もう行くね
 draft: でも、もう行くね
-end 1300
+end 1700

@@ -10,6 +10,7 @@ import re
 import shutil
 import subprocess
 import sys
+import unicodedata
 from xml.etree import ElementTree
 
 HERE = pathlib.Path(__file__).parent
@@ -19,6 +20,10 @@ SCREEN = {"left": 0, "right": 390, "top": 0, "bottom": 844}
 BELOW_HEADER, ABOVE_KEYS = 124, 544
 LINE_HEIGHT, MAX_ROWS = 22, 5
 SPACE_WIDTH = 4.726  # of Helvetica at 17 pixels
+
+# The letters and marks whose widths README.md says that the phone has.
+ALPHABETS = [("!", "¬"), ("®", "ž"), ("Ș", "ț"), ("Ά", "ώ"), ("Ѐ", "џ"), ("Ґ", "ґ")]
+MARKS = "–—‘’‚“”„•…‹›€"
 
 
 @dataclasses.dataclass
@@ -141,8 +146,7 @@ def check_bubbles(seen, state):
         assert field["top"] - bubbles[-1]["bottom"] < 23, "the latest bubble isn't just above the field"
 
 
-def probe(times):
-    script = (HERE / "probe.js").read_text(encoding="utf-8").replace("TIMES.map", f"{times}.map")
+def run_in_svg(script):
     svg = pathlib.Path("phone.svg").read_text(encoding="utf-8")
     probed = pathlib.Path("probed.svg").absolute()
     probed.write_text(svg.replace("</svg>", f"<script><![CDATA[{script}]]></script></svg>"), encoding="utf-8")
@@ -153,8 +157,30 @@ def probe(times):
     return json.loads(ElementTree.fromstring(page).text)
 
 
-def check(scene):
+def probe(times):
+    return run_in_svg((HERE / "probe.js").read_text(encoding="utf-8").replace("TIMES.map", f"{times}.map"))
+
+
+def draw(scene):
     subprocess.run([os.environ["PROGRAM"], scene, "--svg", "phone.svg", "--log", "keys.csv"], check=True)
+
+
+def check_widths():
+    """Puts each character in a bubble, with its accent joined and apart, and sees that none is stretched."""
+    ranges = "".join(chr(code) for first, last in ALPHABETS for code in range(ord(first), ord(last) + 1))
+    characters = [each for each in ranges + MARKS if each.isprintable()]
+    messages = [unicodedata.normalize(form, each) for form in ("NFC", "NFD") for each in characters]
+    scene = pathlib.Path("alphabets.scene")
+    scene.write_text("".join(f"receive {at}: {text}\n" for at, text in enumerate(messages)), encoding="utf-8")
+    draw(scene)
+    widths = run_in_svg((HERE / "widths.js").read_text(encoding="utf-8"))
+    assert [text for text, _, _ in widths] == messages
+    wrong = [text for text, given, natural in widths if abs(given - natural) > 0.1]
+    assert not wrong, f"{len(wrong)} characters have the wrong width: {' '.join(wrong)}"
+
+
+def check(scene):
+    draw(scene)
     with open("keys.csv", encoding="utf-8", newline="") as log:
         states = replay(csv.DictReader(log))
 
@@ -186,5 +212,6 @@ if not shutil.which("chromium"):
     pathlib.Path(os.environ["SKIP_FILE"]).write_text("chromium isn't installed")
     sys.exit(0)
 
+check_widths()
 for each in SCENES:
     check(each)

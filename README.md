@@ -104,5 +104,5 @@ against the scene's. The compiler checks that the command uses no clock and no l
 Only tested: that the check of names sees through links, and that a seed repeats its files.
 
 The phone lays text out from left to right, so in Arabic or Hebrew the caret is in the wrong place.
-It has the widths of Helvetica or Arial for Western European, Greek and Russian letters. Others are
+It has the widths of Helvetica or Arial for Europe's Latin letters, Greek and Russian. Others are
 estimates, so with those, or another font, a caret in the middle of a line may be a letter out.

@@ -11,20 +11,27 @@ const ascii_widths: List<Width> = [
   222, 833, 556, 556, 556, 556, 333, 500, 278, 556, 500, 722, 500, 500, 500, 334, 260, 334, 584,
 ]
 
-// Arial's and Liberation Sans's widths, from the no-break space to ÿ, from Α to ω, and from Ѐ to џ.
+// Arial's and Liberation Sans's widths, from the no-break space to ſ, from Ά to ώ, and from Ѐ to џ.
 const latin_widths: List<Width> = [
   278, 333, 556, 556, 556, 556, 260, 556, 333, 737, 370, 556, 584, 333, 737, 552, 400, 549, 333,
   333, 333, 576, 537, 278, 333, 333, 365, 556, 834, 834, 834, 611, 667, 667, 667, 667, 667, 667,
   1000, 722, 667, 667, 667, 667, 278, 278, 278, 278, 722, 722, 778, 778, 778, 778, 778, 584, 778,
   722, 722, 722, 722, 667, 667, 611, 556, 556, 556, 556, 556, 556, 889, 500, 556, 556, 556, 556,
   278, 278, 278, 278, 556, 556, 556, 556, 556, 556, 556, 549, 611, 556, 556, 556, 556, 500, 556,
-  500,
+  500, 667, 556, 667, 556, 667, 556, 722, 500, 722, 500, 722, 500, 722, 500, 722, 615, 722, 556,
+  667, 556, 667, 556, 667, 556, 667, 556, 667, 556, 778, 556, 778, 556, 778, 556, 778, 556, 722,
+  556, 722, 556, 278, 278, 278, 278, 278, 278, 278, 222, 278, 278, 735, 444, 500, 222, 667, 500,
+  500, 556, 222, 556, 222, 556, 292, 556, 334, 556, 222, 722, 556, 722, 556, 722, 556, 604, 723,
+  556, 778, 556, 778, 556, 778, 556, 1000, 944, 722, 333, 722, 333, 722, 333, 667, 500, 667, 500,
+  667, 500, 667, 500, 611, 278, 611, 375, 611, 278, 722, 556, 722, 556, 722, 556, 722, 556, 722,
+  556, 722, 556, 944, 722, 667, 500, 667, 611, 500, 611, 500, 611, 500, 222,
 ]
 
 const greek_widths: List<Width> = [
-  667, 667, 551, 668, 667, 611, 722, 778, 278, 667, 668, 833, 722, 650, 778, 722, 667, 720, 618,
-  611, 667, 798, 667, 835, 748, 278, 667, 578, 446, 556, 222, 547, 578, 575, 500, 557, 446, 441,
-  556, 556, 222, 500, 500, 576, 500, 448, 556, 690, 569, 482, 617, 395, 547, 648, 525, 713, 781,
+  667, 278, 784, 838, 384, 720, 774, 720, 855, 752, 222, 667, 667, 551, 668, 667, 611, 722, 778,
+  278, 667, 668, 833, 722, 650, 778, 722, 667, 720, 618, 611, 667, 798, 667, 835, 748, 278, 667,
+  578, 446, 556, 222, 547, 578, 575, 500, 557, 446, 441, 556, 556, 222, 500, 500, 576, 500, 448,
+  556, 690, 569, 482, 617, 395, 547, 648, 525, 713, 781, 222, 547, 556, 547, 781,
 ]
 
 const cyrillic_widths: List<Width> = [
@@ -41,32 +48,37 @@ pub const space = 278
 
 pub type Width = Int where 0 <= it <= widest
 
+fn listed_width(char: Char) -> Width? {
+  match char {
+    ' '..='~' => ascii_widths[Int(char) - ' ']
+    '\u{ad}' => 0  // a soft hyphen
+    '\u{a0}'..='\u{17f}' => latin_widths[Int(char) - 0xa0]
+    '\u{386}'..='\u{3ce}' => greek_widths[Int(char) - 0x386]
+    '\u{400}'..='\u{45f}' => cyrillic_widths[Int(char) - 0x400]
+    'Ґ' => 489
+    'ґ' => 411
+    '‘' | '’' | '‚' => 222
+    '“' | '”' | '„' | '‹' | '›' => 333
+    '•' => 350
+    '–' | '€' => 556
+    '…' | '—' => 1000
+    else => none
+  }
+}
+
 // Outside the tables this is an estimate. The picture stretches each line to the width that's found
 // here, so a poor estimate puts the caret in the wrong place in the middle of a line.
 fn width_of(glyph: Str) -> Width {
   if glyph.size == 1 and glyph[0] is ' '..='~' { return ascii_widths[glyph[0] - ' '] }
+  (letter, _) = unicode.nfc(glyph).bytes.decode_char(0) else return 0
   (base, _) = unicode.nfd(glyph).bytes.decode_char(0) else return 0
   if unicode.display_width(glyph) > 1 {
     return if is_east_asian(base) { 1000 } else { widest }
   }
 
-  match base {
-    ' '..='~' => ascii_widths[Int(base) - ' ']
-    '\u{ad}' => 0  // a soft hyphen
-    '\u{a0}'..='\u{ff}' => latin_widths[Int(base) - 0xa0]
-    '\u{391}'..='\u{3c9}' => greek_widths[Int(base) - 0x391]
-    '\u{400}'..='\u{45f}' => cyrillic_widths[Int(base) - 0x400]
-    '‘' | '’' => 222
-    '“' | '”' => 333
-    '…' | '—' => 1000
-    else => if unicode.display_width(glyph) == 0 {
-      0
-    } else if unicode.is_upper(base) {
-      720
-    } else {
-      570
-    }
-  }
+  // An accent can widen its letter, as in í, so the bare letter is only a second choice.
+  if (listed_width(letter) else listed_width(base)) is some(width) { return width }
+  if unicode.display_width(glyph) == 0 { 0 } else if unicode.is_upper(base) { 720 } else { 570 }
 }
 
 fn is_east_asian(char: Char) -> Bool {

@@ -21,7 +21,7 @@ test "wide characters break anywhere" { expect wrapped("n ごめんね") == ["n 
 test "widths follow the letters" {
   expect ascii_widths.size == 95
   expect ["i", "W", "~", "é", "e\u{301}"].map(width_of) == [222, 944, 584, 556, 556]
-  expect (latin_widths.size, greek_widths.size, cyrillic_widths.size) == (96, 57, 96)
+  expect (latin_widths.size, greek_widths.size, cyrillic_widths.size) == (224, 73, 96)
   expect ["\u{a0}", "Æ", "ί", "ω", "г", "Ю"].map(width_of) == [278, 1000, 222, 781, 365, 1010]
   expect ["ご", "한", "😢", "❤️", "👩🏽‍🚀"].map(width_of) == [1000, 1000, 1250, 1250, 1250]
 }

@@ -39,7 +39,7 @@ const frames = TIMES.map(time => {
     lines: visible(':root > g > text[textLength]:not([text-anchor])').map(text => line(text)),
     carets: visible('rect[width="2"]').map(caret),
     bubbles: visible('use').map(bubble),
-    suggestions: visible('rect[width="162"]').map(suggestion),
+    suggestions: visible(':root > g > rect[width="162"]').map(suggestion),
   };
 });
 const labels = all(':root > text').map(text => line(text));

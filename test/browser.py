@@ -99,15 +99,41 @@ def readings(rows, text, start):
                 yield [start] + rest
 
 
-def is_caret_after(typed, line, caret):
+def direction_of(text):
+    """1 if the text reads to the right, and -1 if to the left. As on a phone, its first letter decides."""
+    classes = (unicodedata.bidirectional(each) for each in text)
+    return next((1 if each == "L" else -1 for each in classes if each in ("L", "R", "AL")), 1)
+
+
+def edge_at(line, start):
+    return line["edges"][len(start.encode("utf-16-le")) // 2]
+
+
+def check_order(rows, text):
+    """Sees that the lines begin on the text's side, and that its letters and closing marks follow in order."""
+    direction, lines = direction_of(text), [line for line in rows if line]
+    starts = [min(direction * edge for edge in line["edges"]) for line in lines]
+    assert all(abs(start - starts[0]) < 1.1 for start in starts), f"{text!r} isn't aligned on its own side"
+    for line in lines:
+        ink = line["text"]
+        places = [
+            direction * edge_at(line, ink[:at])
+            for at, each in enumerate(ink)
+            if (direction_of(each) == direction if each.isalpha() else each in ".?!" and at == len(ink) - 1)
+        ]
+        assert places == sorted(places), f"{ink!r} is drawn out of order"
+
+
+def is_caret_after(typed, line, caret, direction):
     """Whether the caret comes just after `typed`, which is the start of its line."""
     ink, edges = (line["text"], line["edges"]) if line else ("", [30])
     if len(typed) >= len(ink):
-        return abs(caret["left"] - edges[-1] - (len(typed) - len(ink)) * SPACE_WIDTH) < 1
-    edge = edges[len(typed.encode("utf-16-le")) // 2]
+        end = max(edges) if direction == 1 else min(edges)
+        return abs(caret["left"] - end - direction * (len(typed) - len(ink)) * SPACE_WIDTH) < 1
+    edge = edge_at(line, typed)
     if ink.isascii():
         return abs(caret["left"] - edge) < 1
-    # Other letters' widths are estimates, so this asks only that no other gap is nearer.
+    # Other letters' widths may be estimates, so this asks only that no other gap is nearer.
     return edge == min(edges, key=lambda other: abs(caret["left"] - other))
 
 
@@ -124,8 +150,10 @@ def check_field(seen, state):
         if may_scroll or starts[-1] == len(text)
     ]
     assert matches, f"the field has {[line and line['text'] for line in rows]}, but the log has {text!r}"
+    check_order(rows, text)
     assert any(
-        starts[row] <= cursor <= starts[row + 1] and is_caret_after(text[starts[row] : cursor], rows[row], caret)
+        starts[row] <= cursor <= starts[row + 1]
+        and is_caret_after(text[starts[row] : cursor], rows[row], caret, direction_of(text))
         for starts in matches
     ), f"the caret is at {caret}, but the log has it after {text[:cursor]!r}"
 
@@ -138,6 +166,7 @@ def check_bubbles(seen, state):
     for bubble, (event, text) in zip(reversed(bubbles), reversed(state.messages)):
         rows = rows_of(bubble, [line for line in bubble["lines"] if line["text"]])
         assert any(starts[-1] == len(text) for starts in readings(rows, text, 0)), f"{bubble} isn't {text!r}"
+        check_order(rows, text)
         left, right = bubble["left"], SCREEN["right"] - bubble["right"]
         assert min(left, right) > 0 and (right < left) == (event == "send"), f"{bubble} is on the wrong side"
     for upper, lower in zip(bubbles, bubbles[1:] + [field]):
@@ -195,6 +224,7 @@ def check(scene):
     drawn = probe([frame * 1000 / fps for frame in frames])
     for label in drawn["labels"]:
         assert is_inside(label, SCREEN), f"{scene.name}: {label} is off the screen"
+        check_order([label], label["text"])
     for frame, seen in zip(frames, drawn["frames"], strict=True):
         state = states[bisect.bisect_right(changes, frame) - 1]
         try:

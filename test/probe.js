@@ -12,7 +12,7 @@ function box(element, down = 0) {
   return { left: x, right: x + width, top: y + down, bottom: y + height + down };
 }
 
-// `edges` has the left of each UTF-16 unit, and then the right of the last.
+// `edges` has where each UTF-16 unit starts, and then where the last ends.
 function line(text, down = 0) {
   const size = text.getNumberOfChars();
   const edges = Array.from({ length: size }, (_, at) => text.getStartPositionOfChar(at).x);
@@ -36,7 +36,7 @@ const frames = TIMES.map(time => {
   for (const animation of animations) animation.currentTime = time;
   return {
     fields: visible(':root > g > rect[stroke]').map(field => box(field)),
-    lines: visible(':root > g > text[textLength]:not([text-anchor])').map(text => line(text)),
+    lines: visible(':root > g > text[textLength]:not([text-anchor="middle"])').map(text => line(text)),
     carets: visible('rect[width="2"]').map(caret),
     bubbles: visible('use').map(bubble),
     suggestions: visible(':root > g > rect[width="162"]').map(suggestion),

@@ -97,12 +97,16 @@ Only tested: that the picture agrees with the log, and that the SVG draws what w
 generated scenes, the lines, caret, pressed key and messages of every frame are compared with the log
 before they're drawn. Chromium, if it's installed, then measures the example and the scenes in
 test/scenes, at every frame or, in a long scene, around each stroke. It reads the field, the caret's
-place and each bubble's words and side, and checks that no text spills out.
+place and each bubble's words and side, and checks that text runs the right way and doesn't spill out.
+It also compares the table of widths with the font.
 
 **Files.** It's proved that nothing is saved after a refusal, or to a name that wasn't first checked
 against the scene's. The compiler checks that the command uses no clock and no luck but the seed's.
 Only tested: that the check of names sees through links, and that a seed repeats its files.
 
-The phone lays text out from left to right, so in Arabic or Hebrew the caret is in the wrong place.
-It has the widths of Helvetica or Arial for Europe's Latin letters, Greek and Russian. Others are
-estimates, so with those, or another font, a caret in the middle of a line may be a letter out.
+A text's first letter sets its direction, so Hebrew and Arabic start at the right. Inside a stretch that
+runs the other way, such as an English word in Hebrew, the caret still moves in the text's direction.
+
+The phone has the widths of Helvetica or Arial for Europe's Latin letters, Greek and Russian. Others are
+estimates, so such a line may look stretched, and a caret in the middle of it may be a letter or more out.
+So may one in another font.

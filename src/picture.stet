@@ -6,7 +6,7 @@ import ./frames { Rate }
 import ./keypad
 import ./scene { Scene }
 import ./screen { Film, Message, Span, Sprite }
-import ./typeset
+import ./typeset { Direction }
 
 const style: Html = embed "style.html"
 
@@ -23,7 +23,7 @@ const margin = 18            // between a bubble and its side of the screen
 data Outline { left: Int, top: Int, width: Int, height: Int }
 
 // A line of text, whose width is in typeset's units.
-data Placed { left: Int, top: Int, text: Text, width: Int }
+data Placed { left: Int, top: Int, text: Text, width: Int, direction: Direction }
 
 // A line that starts at `left` and is `units` wide is inside, and clear of the rounded corners.
 spec fn Outline.holds(self, left: Int, top: Int, units: Int) -> Bool {
@@ -54,18 +54,20 @@ pub fn draw(scene: Scene, film: Film) -> Text {
 }
 
 table layer(sprite: Sprite) -> Int {
-  :conversation(_, _) => 0
-  :input(_, _)        => 1
-  :highlight(_, _, _) => 2
-  :line(_, _, _)      => 3
-  :caret(_, _)        => 4
-  :suggestion(_, _)   => 5
-  :touch(_)           => 6
+  :conversation(_, _)  => 0
+  :input(_, _)         => 1
+  :highlight(_, _, _)  => 2
+  :line(_, _, _, _, _) => 3
+  :caret(_, _)         => 4
+  :suggestion(_, _)    => 5
+  :touch(_)            => 6
 }
 
 fn ms(micros: Int) -> F64 { F64(micros) / 1000.0 }
 
 fn pixels(units: Int) -> F64 { F64(units * font_size) / 1000.0 }
+
+fn whole_pixels(units: Int) -> Int { (units * font_size).ceil_div(1000) }
 
 // What lasts to the end is visible by default, so a viewer that can't animate shows the last frame.
 fn timed(span: Span, rate: Rate, shape: Html) -> Html {
@@ -82,7 +84,8 @@ fn draw_span(span: Span, bubbles: [Bubble], scene: Scene) -> Html {
     :highlight(row, x, width) => {
       "<rect x='{field_x(x)}' y='{row_top(row)}' width='{pixels(width)}' height='22' rx='3' fill='#0a84ff' opacity='.55'/>"
     }
-    :line(row, text, width) => text_line(field_text_left, row_top(row), text, width)
+    :line(row, x, width, text, direction) =>
+      text_line(field_x(x), row_top(row), text, width, direction)
     :caret(row, x) => caret(span, row, x, scene.rate)
     :suggestion(word, is_forced) => keypad.suggestion(word, is_forced)
     :touch(touch) => keypad.touch(scene.layout, touch)
@@ -94,8 +97,8 @@ fn field_x(units: Int) -> F64 { F64(field_text_left * 1000 + units * font_size) 
 fn row_top(row: Int) -> Int { keypad.top - 2 * padding - (row + 1) * line_height }
 
 // Giving the length keeps the text inside its bubble, whichever font the viewer has.
-fn text_line(left: Int, top: Int, text: Str, width: Int) -> Html {
-  "<text x='{left}' y='{top + font_size}' textLength='{pixels(width)}' lengthAdjust='spacingAndGlyphs'>{text}</text>"
+fn text_line(left: F64, top: Int, text: Str, width: Int, direction: Direction) -> Html {
+  "<text x='{left}' y='{top + font_size}' direction='{direction.svg_name}' text-anchor='{direction.left_side}' textLength='{pixels(width)}' lengthAdjust='spacingAndGlyphs'>{text}</text>"
 }
 
 // The caret is steady while the typist is busy, and blinks in the pauses.
@@ -176,14 +179,18 @@ fn lay_out(message: Message) -> (Outline, List<Placed>) {
   lines =
     typeset.wrap(metrics, bubble_width).map(line => typeset.ink(message.glyphs, metrics, line))
   widest = lines.map(((_, width)) => width).max() else panic("there's always a line")
-  text_width = (widest * font_size).ceil_div(1000)
+  text_width = whole_pixels(widest)
   (width, height) = (max(text_width + 26, 42), lines.size * line_height + 2 * padding)
   left = if message.is_sent { screen_width - margin - width } else { margin }
+  direction = typeset.direction_of(message.glyphs)
   placed = List.filled_by(lines.size, at => Placed {
-    left: left + (width - text_width) / 2,
+    left: left
+      + (width - text_width) / 2
+      + direction.left_of(0, whole_pixels(lines[at].1), text_width),
     top: padding + at * line_height,
     text: lines[at].0,
     width: lines[at].1,
+    direction,
   })
 
   (Outline { left, top: 0, width, height }, placed)
@@ -192,7 +199,8 @@ fn lay_out(message: Message) -> (Outline, List<Placed>) {
 // Returns the bubble's height too.
 fn bubble(message: Message) -> (Html, Int) {
   (Outline { left, width, height, .. }, lines) = lay_out(message)
-  texts = lines.map(line => text_line(line.left, line.top, line.text, line.width))
+  texts =
+    lines.map(line => text_line(F64(line.left), line.top, line.text, line.width, line.direction))
 
   // The tail points to the side that the message came from.
   (color, tail_x, facing) = if message.is_sent {
@@ -225,6 +233,7 @@ fn conversation(bubbles: [Bubble], rows: Int, frame: Int, rate: Rate) -> Html {
 // This is drawn last, so the conversation scrolls under it.
 fn header(scene: Scene) -> Html {
   initial = unicode.upper(unicode.first_graphemes(scene.contact, 1))
+  direction = typeset.direction_of(glyphs_of(scene.contact))
   """
     <rect width="390" height="{header_bottom}" fill="#161618"/>
     <path d="M0 {header_bottom}H390" stroke="#2c2c2e"/>
@@ -235,6 +244,6 @@ fn header(scene: Scene) -> Html {
     <path d="M32 66 21 77 32 88" fill="none" stroke="#0a84ff" stroke-width="3" stroke-linecap="round" stroke-linejoin="round"/>
     <circle cx="195" cy="70" r="24" fill="#7c808c"/>
     <text x="195" y="78" font-size="23" text-anchor="middle">{initial}</text>
-    <text x="195" y="113" font-size="13" text-anchor="middle">{unicode.truncate(scene.contact, 28)}</text>
+    <text x="195" y="113" font-size="13" direction="{direction.svg_name}" text-anchor="middle">{unicode.truncate(scene.contact, 28)}</text>
     """
 }

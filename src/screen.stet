@@ -3,24 +3,24 @@ import ./field { Action, Field, Glyph }
 import ./frames { Rate }
 import ./performance { Take }
 import ./recording { Stroke }
-import ./typeset { Line, Metric, total_width }
+import ./typeset { Direction, Line, Metric, total_width }
 
 // The room for text in the field, in typeset's units. With more lines than this, the field scrolls.
 const field_width = 16_800
 pub const max_rows = 5
 
-// How far from the start of a line anything is drawn. A space may hang into the margin.
+// How far from the field's left anything is drawn. A space may hang into the margin.
 pub const reach = field_width + typeset.space
 
 const max_suggestion = 15  // glyphs, which is more than the strip above the keys can show
 
 // Something that comes and goes. A `row` of the field is counted from the bottom, so that a line
-// moves up as the field grows. `x` and `width` are in typeset's units.
+// moves up as the field grows. `x` is from the left, and it and `width` are in typeset's units.
 pub type Sprite =
   | conversation(messages: Size, rows: Int)  // the first so many, above a field of so many rows
   | input(rows: Int, is_empty: Bool)
   | highlight(row: Int, x: Int, width: Int)  // behind a word that autocorrect has swapped
-  | line(row: Int, text: Text, width: Int)
+  | line(row: Int, x: Int, width: Int, text: Text, direction: Direction)
   | caret(row: Int, x: Int)
   | suggestion(word: Text, is_forced: Bool)
   | touch(Touch)
@@ -108,8 +108,9 @@ fn Phone.show_touch(edit self, action: Action, frame: Int, rate: Rate) {
 // If the sprite belongs in the field, it's on one of so many rows, and within reach.
 spec fn is_in_field(sprite: Sprite, rows: Int) -> Bool {
   match sprite {
-    :highlight(row, x, width) => 0 <= row < rows and 0 <= x <= x + width <= reach
-    :line(row, _, width) => 0 <= row < rows and 0 <= width <= reach
+    :highlight(row, x, width) | :line(row, x, width, _, _) => {
+      0 <= row < rows and 0 <= x <= x + width <= reach
+    }
     :caret(row, x) => 0 <= row < rows and 0 <= x <= reach
     :conversation(_, height) | :input(height, _) => height == rows
     :suggestion(_, _) | :touch(_) => true
@@ -125,6 +126,7 @@ fn Phone.sprites(edit self) -> List<Sprite> {
   glyphs = @field.glyphs()
   metrics = typeset.measure(glyphs)
   lines = typeset.wrap(metrics, field_width)
+  direction = typeset.direction_of(glyphs)
   cursor = @field.before.size
   cursor_line = lines.partition_point(line => line.start <= cursor) - 1
   rows = min(lines.size, max_rows)
@@ -139,14 +141,18 @@ fn Phone.sprites(edit self) -> List<Sprite> {
     invariant every sprite in sprites { is_in_field(sprite, rows) }
 
     (line, row) = (lines[at], @top_line + rows - 1 - at)
-    if @swapped is some(word) and highlight(metrics, word, line, row) is some(found) {
+    if @swapped is some(word) and highlight(metrics, word, line, row, direction) is some(found) {
       sprites.push(found)
     }
 
     (text, width) = typeset.ink(glyphs, metrics, line)
-    if not text.is_empty() { sprites.push(:line(row, text, width)) }
+    if not text.is_empty() {
+      sprites.push(:line(row, direction.left_of(0, width, reach), width, text, direction))
+    }
+
     if at == cursor_line {
-      sprites.push(:caret(row, total_width(metrics[line.start..cursor])))
+      offset = total_width(metrics[line.start..cursor])
+      sprites.push(:caret(row, direction.left_of(offset, 0, reach)))
     }
   }
 
@@ -160,15 +166,16 @@ fn Phone.sprites(edit self) -> List<Sprite> {
 }
 
 // Covers the part of `word` that's on `line`.
-fn highlight(metrics: [Metric], word: Line, line: Line, row: Int) -> Sprite? {
+fn highlight(metrics: [Metric], word: Line, line: Line, row: Int, direction: Direction) -> Sprite? {
   require line.start <= line.end <= metrics.size
   claim if result is some(sprite) {
     sprite is :highlight(on, x, width)
       and on == row
-      and 0 <= x <= x + width <= total_width(metrics[line.start..line.end])
+      and if total_width(metrics[line.start..line.end]) <= reach { 0 <= x <= x + width <= reach }
   }
 
   (start, end) = (max(word.start, line.start), min(word.end, line.end))
   if start >= end { return none }
-  :highlight(row, total_width(metrics[line.start..start]), total_width(metrics[start..end]))
+  (offset, width) = (total_width(metrics[line.start..start]), total_width(metrics[start..end]))
+  :highlight(row, direction.left_of(offset, width, reach), width)
 }

@@ -15,7 +15,11 @@ fn Film.at(self, frame: Int) -> List<Sprite> {
 // The field's lines from the top, with a slash between them.
 fn Film.text_at(self, frame: Int) -> Text {
   @at(frame)
-    .filter_map(sprite => if sprite is :line(row, text, _) { some((-row, text)) } else { none })
+    .filter_map(sprite => if sprite is :line(row, _, _, text, _) {
+      some((-row, text))
+    } else {
+      none
+    })
     .sorted()
     .map(((_, text)) => text)
     .join("/")
@@ -52,7 +56,10 @@ fn views_of(row: Row) -> List<Set<Sprite>> {
     for from_bottom, line in lines[top..top + rows].reversed() {
       shown = row.field[line.start..line.end]
       inked = shown[..(shown.find_last_where(character => character != " ") else -1) + 1]
-      if not inked.is_empty() { view.add(:line(from_bottom, inked.join(""), units(inked))) }
+      if not inked.is_empty() {
+        view.add(:line(from_bottom, 0, units(inked), inked.join(""), :left_to_right))
+      }
+
       if line == lines[cursor_line] {
         view.add(:caret(from_bottom, units(row.field[line.start..row.cursor])))
       }
@@ -75,7 +82,7 @@ fn touch_for(row: Row) -> Touch? {
 }
 
 fn check_frame(sprites: [Sprite], row: Row, message_count: Int) {
-  field = sprites.filter(sprite => sprite is :input(_, _) | :line(_, _, _) | :caret(_, _))
+  field = sprites.filter(sprite => sprite is :input(_, _) | :line(_, _, _, _, _) | :caret(_, _))
   expect views_of(row).any(view => view.size == field.size and view == Set.of(field))
 
   [:conversation(count, rows)] =
@@ -160,4 +167,13 @@ test "a swapped word is highlighted until it's repaired" {
   expect span.sprite == :highlight(0, 1334, 2444) and shot.text_at(span.from) == "so worry"
   expect span.until is some(frame) and shot.text_at(frame) == "so worr"
   expect shot.at(span.from).has(:suggestion("worry", true))
+}
+
+test "a line that reads to the left starts at the right, and so do its caret and its highlight" {
+  shot = film(takes_of("words: מצטבר\ndraft: אני מצטער\nsend 300", 1), Rate.standard())
+  [span] = shot.spans.filter(span => span.sprite is :highlight(_, _, _)) else panic("expected one")
+  (word, width) = (units(log_reader.characters("מצטבר")), units(log_reader.characters("אני מצטבר")))
+  expect span.sprite == :highlight(0, reach - width, word)
+  expect shot.at(span.from).has(:line(0, reach - width, width, "אני מצטבר", :right_to_left))
+  expect shot.at(span.from).has(:caret(0, reach - width))
 }

@@ -78,11 +78,47 @@ fn width_of(glyph: Str) -> Width {
 
   // An accent can widen its letter, as in í, so the bare letter is only a second choice.
   if (listed_width(letter) else listed_width(base)) is some(width) { return width }
-  if unicode.display_width(glyph) == 0 { 0 } else if unicode.is_upper(base) { 720 } else { 570 }
+  if unicode.display_width(glyph) == 0 { return 0 }
+  match base {
+    '\u{5d5}' | '\u{5d9}' | '\u{5df}' => 260  // Hebrew's thin letters: vav, yod and final nun
+    '\u{5d2}' | '\u{5d6}' | '\u{5e0}' => 380  // and its narrow ones: gimel, zayin and nun
+    else => if unicode.is_upper(base) { 720 } else { 570 }
+  }
 }
 
 fn is_east_asian(char: Char) -> Bool {
   unicode.is_letter(char) or char is '\u{3000}'..='\u{303f}' | '\u{ff00}'..='\u{ffef}'
+}
+
+// `left_side` is what SVG calls the left of a line.
+pub table Direction | svg_name: Str | left_side: Str {
+  left_to_right     | "ltr"         | "start"
+  right_to_left     | "rtl"         | "end"
+}
+
+// As on a phone, a text's first letter decides for all of its lines.
+pub fn direction_of(glyphs: [Glyph]) -> Direction {
+  for glyph in glyphs {
+    if glyph.chars.first_where(char => unicode.is_letter(char)) is some(letter) {
+      return if is_right_to_left(letter) { :right_to_left } else { :left_to_right }
+    }
+  }
+
+  :left_to_right
+}
+
+// These are the blocks that Unicode keeps for Hebrew, Arabic and other such scripts.
+fn is_right_to_left(letter: Char) -> Bool {
+  letter is '\u{590}'..='\u{8ff}' | '\u{fb1d}'..='\u{fdff}' | '\u{fe70}'..='\u{feff}'
+    or letter is '\u{10800}'..='\u{10fff}' | '\u{1e800}'..='\u{1efff}'
+}
+
+// The left of something `width` wide that's `offset` from the start of a line with so much `room`.
+pub fn Direction.left_of(self, offset: Int, width: Int, room: Int) -> Int {
+  match self {
+    :left_to_right => offset
+    :right_to_left => room - offset - width
+  }
 }
 
 // All that wrapping needs to know about a glyph.

@@ -111,8 +111,8 @@ def edge_at(line, start):
 
 def check_order(rows, text):
     """Sees that the lines begin on the text's side, and that its letters and closing marks follow in order."""
-    direction, lines = direction_of(text), [line for line in rows if line]
-    starts = [min(direction * edge for edge in line["edges"]) for line in lines]
+    direction, lines = direction_of(text), [line for line in rows if line and line["text"]]
+    starts = [min(direction * side for side in line["sides"]) for line in lines]
     assert all(abs(start - starts[0]) < 1.1 for start in starts), f"{text!r} isn't aligned on its own side"
     for line in lines:
         ink = line["text"]
@@ -126,15 +126,15 @@ def check_order(rows, text):
 
 def is_caret_after(typed, line, caret, direction):
     """Whether the caret comes just after `typed`, which is the start of its line."""
-    ink, edges = (line["text"], line["edges"]) if line else ("", [30])
+    ink, (left, right) = (line["text"], line["sides"]) if line else ("", (30, 30))
     if len(typed) >= len(ink):
-        end = max(edges) if direction == 1 else min(edges)
+        end = right if direction == 1 else left
         return abs(caret["left"] - end - direction * (len(typed) - len(ink)) * SPACE_WIDTH) < 1
     edge = edge_at(line, typed)
     if ink.isascii():
         return abs(caret["left"] - edge) < 1
     # Other letters' widths may be estimates, so this asks only that no other gap is nearer.
-    return edge == min(edges, key=lambda other: abs(caret["left"] - other))
+    return edge == min(line["edges"], key=lambda other: abs(caret["left"] - other))
 
 
 def check_field(seen, state):

@@ -12,12 +12,15 @@ function box(element, down = 0) {
   return { left: x, right: x + width, top: y + down, bottom: y + height + down };
 }
 
-// `edges` has where each UTF-16 unit starts, and then where the last ends.
+// `edges` has where each UTF-16 unit starts, and then where the last ends. `sides` has the
+// line's two outer edges, which needn't be among those if it has words of both directions.
 function line(text, down = 0) {
   const size = text.getNumberOfChars();
   const edges = Array.from({ length: size }, (_, at) => text.getStartPositionOfChar(at).x);
   if (size > 0) edges.push(text.getEndPositionOfChar(size - 1).x);
-  return { text: text.textContent, edges, ...box(text, down) };
+  const ends = Array.from({ length: size }, (_, at) => text.getEndPositionOfChar(at).x);
+  const sides = [Math.min(...edges, ...ends), Math.max(...edges, ...ends)];
+  return { text: text.textContent, edges, sides, ...box(text, down) };
 }
 
 function bubble(use) {

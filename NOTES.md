@@ -7,6 +7,18 @@
 - **What if there's more time than the drafts need?** The hesitations grow, and past a point the
   typist waits before starting. The typing itself isn't slowed down.
 - **Does the sound editor want sound?** The spec asks only for a log, so there's no WAV.
+- **Should a hurried typist mend single letters?** Here the cursor only stops at the end of a word, so
+  changing `unforgivable` to `Unforgivable` and sending it takes a nervous typist 48 frames at 24 fps.
+  Mending just the one letter would take 22, so some cues are refused that a person could make.
+- **Should autocorrect work in scripts without spaces?** A listed Chinese or Japanese word is never
+  swapped in, and a Thai one only for a whole phrase. Finding their words would take a dictionary.
+- **Will the log be opened in a spreadsheet?** Its text is exact, so that it can be replayed, and a
+  spreadsheet may take a draft or a key that begins with `=`, `+` or `-` for a formula. Guarding those
+  cells would make the log inexact.
+- **Should a doubtful setting be refused?** `layout: qwerty UK` is read as two rows of keys, and in
+  `words: worry # for later` the remark is read as more words. Both are allowed as they stand.
+- **Do other scripts need exact widths?** Arabic, Hebrew, Thai and others have estimates, so their lines
+  may look stretched and their caret be out. Exact ones would mean choosing a font and embedding it.
 
 ## Rules that must always hold
 1. Replaying the keystrokes shows every draft that I wrote, exactly and in order.
@@ -44,7 +56,8 @@
 - The field shows five lines, and then scrolls. A long contact name is cut short, and a long word
   above the keys is cut short or squeezed.
 - The picture changes a quarter of a frame before each frame begins, so that seeking to a frame is safe.
-- The log's text is exact, with nothing added to stop a spreadsheet from taking `=` for a formula.
+- In the log, what a `key` types stays one character, even if for a moment it's beside one that it would
+  join, as two Hindi consonants can be in the middle of a revision.
 - If there's no room for one of the files, both stay as they were. A kill or a disk fault in the moment
   between replacing the log and the SVG can leave them from different takes.
 - On a disk that ignores case, new outputs whose names differ only in case are only noticed after

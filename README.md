@@ -74,7 +74,8 @@ The proofs start from the scene as it was read, hold for any seed, and cover the
 - Each cue falls on its frame, and each keystroke has a frame of its own, at no more than top speed.
 - A cue is refused if it's before the earliest frame, which the refusal names, and is made otherwise.
   That's when the quickest of three faultless ways gets there from the cue before: the mood's own,
-  moving the cursor to each change, or retyping all that's between the changes.
+  moving the cursor to each change, or retyping all that's between the changes. All three revise by
+  whole words, so a person who mends single letters could be quicker.
 
 Only tested: reading the scene, writing the keystrokes as CSV, and that nothing crashes. Generated
 scenes are replayed from their logs. The proofs take the top speeds and the three ways from the program,
@@ -86,8 +87,9 @@ that shares an edge with the one that was meant. It's also proved that when auto
 a word, it gives a close word from the list and crosses that off, and passes only if no close word is
 left that would change it.
 
-Only tested, on the logs of generated scenes: where a layout's keys are, how case is matched, that the
-typist asks about the right key and each whole word, and that a word stays crossed off for the whole scene.
+Only tested, on the logs of generated scenes: that any mistakes are made, where a layout's keys are, how
+case and accents are matched, that the typist asks about the right key and each whole word, and that a
+word stays crossed off for the whole scene.
 
 **The picture.** It's proved that wrapping loses no character, that each line is laid out inside its
 bubble or the field, and that those fit across the screen. That goes by the program's own table of
@@ -102,7 +104,8 @@ It also compares the table of widths with the font.
 
 **Files.** It's proved that nothing is saved after a refusal, or to a name that wasn't first checked
 against the scene's. The compiler checks that the command uses no clock and no luck but the seed's.
-Only tested: that the check of names sees through links, and that a seed repeats its files.
+Only tested: that the check of names sees through links, that a full disk leaves both files as they
+were, and that a seed repeats its files.
 
 A text's first letter sets its direction, so Hebrew and Arabic start at the right. Inside a stretch that
 runs the other way, such as an English word in Hebrew, the caret still moves in the text's direction.

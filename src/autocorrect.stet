@@ -131,6 +131,7 @@ fn distance(from: [Glyph], to: [Glyph]) -> Int {
 
   var row = List.filled_by(to.size + 1, n => n)
   for i, glyph in from {
+    // The row has the distance from the glyphs so far to each beginning of `to`.
     invariant every n in 0..row.size { row[n] == edits(from[..i], to[..n]) }
 
     var diagonal = replace(edit row[0], i + 1)

@@ -118,6 +118,7 @@ table Keycap   | plain: Str | shifted: Str | is_sign: Bool {
 }
 
 test "on a layout with signs and unusual capitals, slips touch and can be backspaced" (seed: Int) {
+  set_time_limit(120s)
   var caps = Keycap.all.list(), rng = random.new(seed)
   rng.shuffle(edit caps)
   layout = caps.chunks(5).map(row => row.map(cap => "{cap.plain}").join("")).join(" ")

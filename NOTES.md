@@ -1,33 +1,21 @@
 # Notes
 
 ## Open questions about the spec
-- **How fast is the typist allowed to go?** The spec doesn't say. Here each mood has a top speed. To
-  make a cue the typist first hurries and then stops making mistakes, and only after that does the
-  command say that the cue can't be made.
-- **What if there's more time than the drafts need?** The hesitations grow, and past a point the
-  typist waits before starting. The typing itself isn't slowed down.
-- **Does the sound editor want sound?** The spec asks only for a log, so there's no WAV.
-- **Should a hurried typist mend single letters?** Here the cursor only stops at the end of a word, so
-  changing `unforgivable` to `Unforgivable` and sending it takes a nervous typist 48 frames at 24 fps.
-  Mending just the one letter would take 22, so some cues are refused that a person could make.
-- **Should autocorrect work in scripts without spaces?** A listed Chinese or Japanese word is never
-  swapped in, and a Thai one only for a whole phrase. Finding their words would take a dictionary.
-- **Will the log be opened in a spreadsheet?** Its text is exact, so that it can be replayed, and a
-  spreadsheet may take a draft or a key that begins with `=`, `+` or `-` for a formula. Guarding those
-  cells would make the log inexact.
-- **Should a doubtful setting be refused?** `layout: qwerty UK` is read as two rows of keys, and in
-  `words: worry # for later` the remark is read as more words. Both are allowed as they stand.
-- **Do other scripts need exact widths?** Arabic, Hebrew, Thai and others have estimates, so their lines
-  may look stretched and their caret be out. Exact ones would mean choosing a font and embedding it.
+None.
 
 ## Rules that must always hold
 1. Replaying the keystrokes shows every draft that I wrote, exactly and in order.
 2. No slip or autocorrection is ever sent. What goes out is my last draft.
 3. Each message goes out on the frame that I cued, or I'm told that the typist can't get there.
-4. The picture and the log agree on every frame, and no text spills out of its bubble.
+4. The picture and the log agree on every frame, and no text spills out of its bubble. Autocorrect's
+   highlight lies within its line's text, whichever way that runs.
 5. Mistakes are believable: a slip lands on a touching key, and autocorrect only swaps in a close
    word from my list.
 6. The same scene and seed give the same take, and my scene file is never overwritten.
+7. Every cued draft and every start falls on its frame, or I'm told the earliest frame that would do.
+8. A held draft stays in the field, exact and untouched, for at least as long as I asked.
+9. Changing a cue's frame or a hold changes no row of the log before the cue above it, so the sound
+   that's been laid there still fits.
 
 ## Other rules that a user would notice
 - Spaces at either end of a draft or a message are dropped. Tabs, line breaks, other control
@@ -36,16 +24,37 @@
   rate is from 1 to 1000, with up to three decimals.
 - There's at most one keystroke in a frame, so a very low frame rate slows the typist down.
 - The typist doesn't begin a draft until the cue above it has passed.
-- Only the first cue that can't be made is reported.
+- Only the first cue that can't be made is reported. Its earliest frame is named even if that's past
+  999,999,999, as it can be after a very long hold. Then something above the cue has to be shortened.
+- Each mood has a top speed, which no cue overrides. A cued draft and a `start` are cues like the others.
+- The cursor only stops at the end of a word, even in a hurry. So some cues are refused that a person
+  could make by mending single letters.
+- A `start` has no row in the log. The keystroke on its frame may be a key, a slip, a backspace or a move
+  of the cursor. Starting on the draft takes its time before then, in that draft's mood.
+- A `start` has to be followed by a draft that changes the field's text, and a `hold for` has to follow a
+  draft. Only comments, blank lines and settings may stand between.
+- A hold runs alongside the pause after its draft, and the longer counts. Hurrying never shortens it, and
+  even a `receive` or an `end` has to wait for it.
+- A scene may finish with a cued draft, held or not, which then stays on screen.
+- With time to spare the pauses grow, up to a point, and keys within a word are never slowed. What's left
+  over passes before the typist begins, or after a `start`, just before the next cue.
+- From a `start` to a cued draft, what's left over is shared among the pauses between words and between
+  drafts, in proportion to their lengths. If there are none, the draft stands finished early.
+- A pause between words is one between two typed keys, of which the first is a space or one of `. , ? ! …`,
+  with no mistake in the field. So Chinese and Japanese usually have none.
 - An empty field can't be sent. A draft that's written twice in a row makes a longer pause.
 - `contact`, `clock`, `fps` and `layout` can each be set once, and hold for the whole scene wherever
   they stand. So does `words`, but its lines add up.
+- A doubtful setting is taken as it stands. `layout: qwerty UK` is two rows of keys, and in
+  `words: worry # for later` the remark is more words.
 - A word is close to another if one letter in three differs, or fewer, up to three letters, whatever
   their case. So words of one or two letters are never swapped. Being on the list doesn't protect a word.
 - A word is a run of letters and digits, with any apostrophes inside it. One at either end is taken for
   a quotation mark.
 - Words and keys match however an accent is encoded, and in words ' and ’ are the same letter. The
   drafts themselves are typed exactly as they were written.
+- Autocorrect doesn't find words in scripts without spaces. A listed Chinese or Japanese word is never
+  swapped in, and a Thai one only for a whole phrase.
 - A word that's listed twice counts once, whatever its case, and is spelled as it was first listed.
 - A slip or an autocorrection always changes the text, even where two letters share a capital, as σ and ς do.
 - Only characters on the layout's own keys slip. Others are typed as one long press, and shift isn't
@@ -55,7 +64,11 @@
 - On a layout with ı, I is the capital of that key and İ of i. Autocorrect always pairs I with i.
 - The field shows five lines, and then scrolls. A long contact name is cut short, and a long word
   above the keys is cut short or squeezed.
+- No font is embedded, so Arabic, Hebrew, Thai and other scripts have estimated widths.
 - The picture changes a quarter of a frame before each frame begins, so that seeking to a frame is safe.
+- There's no sound, only the log.
+- The log's text is exact, so that it can be replayed. A spreadsheet may take a draft or a key that begins
+  with `=`, `+` or `-` for a formula.
 - In the log, what a `key` types stays one character, even if for a moment it's beside one that it would
   join, as two Hindi consonants can be in the middle of a revision.
 - If there's no room for one of the files, both stay as they were. A kill or a disk fault in the moment

@@ -92,8 +92,9 @@ case and accents are matched, that the typist asks about the right key and each 
 word stays crossed off for the whole scene.
 
 **The picture.** It's proved that wrapping loses no character, that each line is laid out inside its
-bubble or the field, and that those fit across the screen. That goes by the program's own table of
-widths, and the SVG stretches each line to its width there.
+bubble or the field, and that those fit across the screen. Autocorrect's highlight is proved to lie
+within its line's text, in both directions, counting any spaces that end the line. That all goes by the
+program's own table of widths, and the SVG stretches each line to its width there.
 
 Only tested: that the picture agrees with the log, and that the SVG draws what was laid out. For
 generated scenes, the lines, caret, pressed key and messages of every frame are compared with the log

@@ -168,10 +168,14 @@ fn Phone.sprites(edit self) -> List<Sprite> {
 // Covers the part of `word` that's on `line`.
 fn highlight(metrics: [Metric], word: Line, line: Line, row: Int, direction: Direction) -> Sprite? {
   require line.start <= line.end <= metrics.size
+
+  // It lies within the line's text, which starts at the field's left or at its right.
+  spec text_width = total_width(metrics[line.start..line.end])
   claim if result is some(sprite) {
-    sprite is :highlight(on, x, width)
-      and on == row
-      and if total_width(metrics[line.start..line.end]) <= reach { 0 <= x <= x + width <= reach }
+    sprite is :highlight(on, x, width) and on == row and match direction {
+      :left_to_right => 0 <= x <= x + width <= text_width
+      :right_to_left => reach - text_width <= x <= x + width <= reach
+    }
   }
 
   (start, end) = (max(word.start, line.start), min(word.end, line.end))

@@ -177,3 +177,29 @@ test "a line that reads to the left starts at the right, and so do its caret and
   expect shot.at(span.from).has(:line(0, reach - width, width, "אני מצטבר", :right_to_left))
   expect shot.at(span.from).has(:caret(0, reach - width))
 }
+
+test "a highlight is behind the text that's drawn on its row, whichever way that runs" (
+  words_before: u8,
+  repeats: u8,
+  seed: Int,
+) {
+  (filler, typed, listed) = each(("so ", "sorry", "worry"), ("אני ", "מצטער", "מצטבר"))
+
+  // A long word is broken over two lines.
+  tail = typed.repeat(repeats % 10)
+  draft = "{filler.repeat(words_before % 40)}{typed}{tail} {filler}"
+  script = "words: {listed}{tail}\ndraft: {draft}\nsend 9000"
+  shot = film(takes_of(script, seed), Rate.standard())
+  highlights = shot.spans.filter(span => span.sprite is :highlight(_, _, _))
+  expect highlights.size > 0
+  for span in highlights {
+    :highlight(row, x, width) = span.sprite else panic("expected a highlight")
+    for frame in span.from..(span.until else panic("it's never repaired")) {
+      expect shot.at(frame).any(sprite => {
+        sprite is :line(on, left, length, _, _)
+          and on == row
+          and left <= x < x + width <= left + length
+      })
+    }
+  }
+}

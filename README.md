@@ -27,9 +27,10 @@ Open the SVG in a browser. It plays once, from frame 0. For another take, add `-
 | Line | Meaning |
 |-|-|
 | `draft: TEXT` | The typist gets to this text, and stops to look at it. With no text, it's all deleted. |
+| `draft FRAME: TEXT` | A cued draft, which is finished on this frame. A scene may finish with one. |
 | `send FRAME` | The last draft goes out on this frame. |
 | `receive FRAME: TEXT` | A message arrives. The drafts above it are finished by then, and the last stays in the field. |
-| `end FRAME` | The scene ends, with the last draft unsent. It's only needed after such a draft. |
+| `end FRAME` | The scene ends, with the last draft unsent. It's only needed if that draft isn't cued. |
 | `mood: NAME` | From here on the typist is `calm`, `nervous` (the default), `sad`, `angry` or `tipsy`. This sets the pace, the slips, and how much they'd backspace before moving the cursor. |
 | `words: A, B` | Autocorrect swaps each of these in once, for the first word that's close to it. |
 | `layout: NAME` | `qwerty` (the default), `qwertz`, `azerty`, `dvorak`, or your own rows, as in `layout: abcdefghi jklmnopqr stuvwxyz`. |

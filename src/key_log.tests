@@ -53,6 +53,24 @@ test "replaying the log gives every draft in order, and each message on its fram
   }
 }
 
+test "each draft in the log is timed as the scene directs" (sample: Sample) {
+  staged = sample.stage()
+  rows = replay(log_of(staged.script, sample.seed))
+  draft_rows = List.filled_by(rows.size, at => at).filter(at => rows[at].event == "draft")
+  expect draft_rows.size == staged.timings.size
+  for number, timing in staged.timings {
+    at = draft_rows[number]
+    if timing.cue is some(frame) {
+      expect rows[at].frame == frame
+
+      // Unless the draft is a repeat, its last keystroke is just before.
+      if at > 0 and is_keystroke(rows[at - 1]) { expect rows[at - 1].frame == frame - 1 }
+    }
+  }
+}
+
+fn is_keystroke(row: Row) -> Bool { row.event is "key" | "space" | "backspace" | "cursor" }
+
 // The row of a character's key, and how many keys its middle is from the middle of that row.
 fn place_of(rows: Str, character: Str) -> (Int, F64) {
   for row, keys in rows.words().map(characters) {

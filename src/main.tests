@@ -107,3 +107,18 @@ test "a cue that leaves no time for mistakes gets a note" with scenarios {
     expect run_command("in --svg a.svg --log a.csv") == CommandResult { stderr: note }
   })
 }
+
+test "a cued draft that's too early is refused, and one that's tight gets a note" with scenarios {
+  with_tool(() => {
+    write_file("in", "fps: 25\ndraft 13: Sorry\nsend 100\n")
+    expect run_command("in --svg a.svg --log a.csv") == failure(
+      1,
+      "line 2: the typist can't get there in time for frame 13. The earliest is frame 14",
+    )
+    expect read_file("a.csv") is none and read_file("a.svg") is none
+
+    write_file("in", "fps: 25\ndraft 14: Sorry\nsend 100\n")
+    note = "hesitate: line 2: frame 14 is tight, so slips and autocorrections were left out\n"
+    expect run_command("in --svg a.svg --log a.csv") == CommandResult { stderr: note }
+  })
+}

@@ -27,11 +27,13 @@ test "after any scene, the frame that's named is the first that works, whatever 
   spare: u16,
 ) {
   staged = sample.stage()
-  script = "{staged.script}draft: {phrase(drafts[0])}\ndraft: {phrase(drafts[1])}?\nsend"
-  earliest = earliest_frame("{script} {staged.frame + 1}", sample.seed)
-  expect refusal("{script} {earliest - 1}", seed) == earliest
-  expect refusal("{script} {earliest}", seed) is none
-  expect refusal("{script} {earliest + spare}", seed) is none
+  (first, second) = ("draft: {phrase(drafts[0])}", "{phrase(drafts[1])}?")
+  (cue, rest) = each(("draft: {second}\nsend", ""), ("draft", ": {second}"))
+  script = "{staged.script}{first}\n{cue}"
+  earliest = earliest_frame("{script} {staged.frame + 1}{rest}", sample.seed)
+  expect refusal("{script} {earliest - 1}{rest}", seed) == earliest
+  expect refusal("{script} {earliest}{rest}", seed) is none
+  expect refusal("{script} {earliest + spare}{rest}", seed) is none
 }
 
 // The proofs take the top speed from the code. These are the figures that README.md gives.

@@ -42,13 +42,30 @@ pub const words: List<Text> = [
   "worry", "Worry", "lorry", "latte", "later", "nerve", "faulty", "gas", "cake",
 ]
 
-pub type Line = draft(List<Piece>) | mood(Mood) | send(spare: u8) | receive(spare: u8)
+pub type Line =
+  | draft(List<Piece>)
+  | directed(List<Piece>, Directions)
+  | mood(Mood)
+  | send(spare: u8)
+  | receive(spare: u8)
+
+// A draft's cue is given as the time to spare before it.
+pub data Directions { cue: u8? }
+
+// What the scene asks of one draft, in frames.
+pub data Timing { cue: Int? = none }
 
 pub data Sample { lines: List<Line>, layout: Keys, fps: Fps, seed: Int }
 
 // A scene that the command accepts. `story` has its drafts and cues, with the text of each send.
 // `frame` is the last cue's, and `draft` is what that leaves in the field.
-pub data Staged { script: Text, story: List<Text> = [], frame: Int = -1, draft: Text = "" }
+pub data Staged {
+  script: Text,
+  story: List<Text> = [],
+  timings: List<Timing> = [],  // one for each draft
+  frame: Int = -1,
+  draft: Text = "",
+}
 
 // Each cue is put on the earliest frame that the command allows, or somewhat later.
 pub fn Sample.stage(self) -> Staged {
@@ -59,10 +76,8 @@ pub fn Sample.stage(self) -> Staged {
   for line in @lines.first_items(16) + [Line.receive(255)] {
     match line {
       :mood(mood) => staged.script += "mood: {mood.name}\n"
-      :draft(pieces) => {
-        staged.draft = phrase(pieces)
-        staged.add("draft: {staged.draft}")
-      }
+      :draft(pieces) => @add_draft(edit staged, phrase(pieces), Directions { cue: none })
+      :directed(pieces, directions) => @add_draft(edit staged, phrase(pieces), directions)
       :send(spare) => if not staged.draft.is_empty() {
         staged.frame = @workable_frame(staged, "send", "", spare)
         staged.script += "send {staged.frame}\n"
@@ -77,6 +92,21 @@ pub fn Sample.stage(self) -> Staged {
   }
 
   staged
+}
+
+fn Sample.add_draft(self, edit staged: Staged, text: Str, directions: Directions) {
+  var timing = Timing {}
+  if directions.cue is some(spare) {
+    staged.frame = @workable_frame(staged, "draft", ": {text}", spare)
+    staged.script += "draft {staged.frame}: {text}\n"
+    timing.cue = staged.frame
+  } else {
+    staged.script += "draft: {text}\n"
+  }
+
+  staged.draft = text
+  staged.story.push("draft: {text}")
+  staged.timings.push(timing)
 }
 
 fn Staged.add(edit self, line: Str) {

@@ -7,17 +7,23 @@ import ./mood { Mood }
 
 pub data Draft { glyphs: List<Glyph>, mood: Mood }
 
-pub type Cue = send | receive(List<Glyph>) | end
+pub type Cue =
+  | send
+  | receive(List<Glyph>)
+  | end
+  | draft  // the passage's last draft is finished
 
 pub fn Cue.action(self) -> Action {
   // The claims about cues are stated by this function, so it needs its own.
   claim (result is :send) == (self is :send) and (result is :end) == (self is :end)
   claim if self is :receive(message) { result == :receive(message) }
+  claim (result is :hold) == (self is :draft)
 
   match self {
     :send => :send
     :receive(message) => :receive(message)
     :end => :end
+    :draft => :hold
   }
 }
 
@@ -70,12 +76,17 @@ fn Parser.read_line(edit self, line: Str) {
 
   match (unicode.words(head), value) {
     (["draft"], some(text)) => @add_draft(text)
+    (["draft", frame], some(text)) => {
+      @add_draft(text)
+      @add_cue(:draft, frame)
+    }
     (["send", frame], none) => @add_cue(:send, frame)
     (["receive", frame], some(text)) => @add_cue(:receive(glyphs_of(text)), frame)
     (["end", frame], none) => @add_cue(:end, frame)
     (["send" | "receive" | "end", ..], _) => {
       fail @error("a cue is written as `send 240`, `receive 240: text` or `end 240`")
     }
+    (["draft", ..], _) => fail @error("a draft is written as `draft: text` or `draft 240: text`")
     (["mood"], some(name)) => @set_mood(name)
     (["words"], some(words)) => @add_words(words)
     ([name], some(text)) => @set(name, text)

@@ -38,6 +38,21 @@ test "a draft can be sent after a message has interrupted it" {
   expect problem("draft: a\nreceive 50: b\nsend 90") == "no problem"
 }
 
+test "a cued draft ends its passage, and may end the scene" {
+  scene = parse("draft: No\ndraft 50: Sorry: #1\nsend 90\ndraft 99: a\ndraft 120:")
+  expect scene.passages.map(passage => (passage.cue, Int(passage.frame), passage.line))
+    == [(:draft, 50, 2), (:send, 90, 3), (:draft, 99, 4), (:draft, 120, 5)]
+  expect scene.passages[0].drafts.map(draft => draft.glyphs.join("")) == ["No", "Sorry: #1"]
+}
+
+test "a cued draft is checked like any cue" {
+  expect problem("receive 9: a\ndraft 9: b") == "2: frame 9 isn't after frame 9, cued on line 1"
+  expect problem("draft 9: b\nsend 8") == "2: frame 8 isn't after frame 9, cued on line 1"
+  expect problem("draft {each("x", "-1", "1000000000")}: a").starts_with("1: a frame is")
+  expect problem(each("draft", "draft 9", "draft 9 9: a")).starts_with("1: a draft is written")
+  expect problem("draft: a\ndraft 50:\nsend 90").starts_with("3: there's nothing to send")
+}
+
 test "a mistake in the scene is reported with its line" {
   expect problem("") == "1: the scene has no drafts or cues"
   expect problem("draft: a\n# b").starts_with("1: this draft needs a cue")

@@ -40,12 +40,16 @@ pub spec fn last_draft(start: Field, drafts: [Draft]) -> [Glyph] {
 }
 
 // Replaying the recording shows the drafts and the cue, and no others. If the cue is to send, it
-// sends the last draft, and otherwise it leaves that in the field.
+// sends the last draft, and otherwise it leaves that in the field. A cued draft is its own cue.
 pub spec fn follows_script(recording: Recording, drafts: [Draft], cue: Cue) -> Bool {
   message = last_draft(recording.start, drafts)
   left = recording.field.before + recording.field.after
   recording.drafts() == drafts.map(draft => draft.glyphs)
-    and recording.cues() == [cue.action()]
+    and (if cue is :draft {
+      recording.cues().size == 0
+    } else {
+      recording.cues() == [cue.action()]
+    })
     and if cue is :send {
       recording.sent() == [message] and left.size == 0
     } else {
@@ -54,6 +58,7 @@ pub spec fn follows_script(recording: Recording, drafts: [Draft], cue: Cue) -> B
 }
 
 pub fn Typist.play(edit self, start: Field, drafts: [Draft], cue: Cue) -> Recording {
+  require cue is not :draft or drafts.size > 0
   claim result.start == start and follows_script(result, drafts, cue)
   claim result.strokes.last()?.action == cue.action()
 
@@ -66,7 +71,7 @@ pub fn Typist.play(edit self, start: Field, drafts: [Draft], cue: Cue) -> Record
     recording.add(:hold, :script)
   }
 
-  recording.add(cue.action(), :script)
+  if cue is not :draft { recording.add(cue.action(), :script) }
   recording
 }
 

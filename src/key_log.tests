@@ -41,6 +41,20 @@ test "the log of a message typed at top speed" {
     """
 }
 
+test "the log of a held draft, and of a cued one that ends the scene" (seed: Int) {
+  expect log_of("fps: 25\ndraft: Hi\nhold for 50\nsend 58\ndraft 67: Oh\n", seed) == """
+    frame,seconds,event,text,number,reason
+    5,0.200,key,H,,script
+    7,0.280,key,i,,script
+    8,0.320,draft,Hi,,script
+    58,2.320,send,Hi,,script
+    64,2.560,key,O,,script
+    66,2.640,key,h,,script
+    67,2.680,draft,Oh,,script
+
+    """
+}
+
 test "replaying the log gives every draft in order, and each message on its frame" (
   sample: Sample,
 ) {
@@ -60,6 +74,7 @@ test "each draft in the log is timed as the scene directs" (sample: Sample) {
   expect draft_rows.size == staged.timings.size
   for number, timing in staged.timings {
     at = draft_rows[number]
+    expect rows[at + 1].frame - rows[at].frame >= timing.hold
     if timing.cue is some(frame) {
       expect rows[at].frame == frame
 

@@ -6,8 +6,8 @@ import ./frames { Rate }
 import ./keyboard { Layout }
 import ./mood { Mood }
 import ./recording { Recording }
-import ./rhythm { rushed_frames, rushed_gap }
-import ./scene { Cue, Draft, Passage, Scene }
+import ./rhythm { hold_before, rushed_frames, rushed_gap }
+import ./scene { Cue, Draft, Opening, Passage, Scene }
 import ./schedule { Gap }
 import ./typist { Manner, Typist, follows_script }
 
@@ -29,17 +29,34 @@ spec fn is_on_time(played: Take, passage: Passage, previous: Int) -> Bool {
 }
 
 // No cue is made by typing faster than the mood allows.
-spec fn is_within_top_speed(played: Take, passage: Passage, previous: Int, rate: Rate) -> Bool {
+spec fn is_within_top_speed(
+  played: Take,
+  passage: Passage,
+  opening: Opening,
+  previous: Int,
+  rate: Rate,
+) -> Bool {
   strokes = played.recording.strokes
   played.frames.size == strokes.size and every at in 0..strokes.size {
     since = if at == 0 { previous } else { played.frames[at - 1] }
-    played.frames[at] - since >= rushed_gap(strokes, at, passage.drafts, passage.mood, rate)
+    played.frames[at] - since
+      >= rushed_gap(strokes, at, opening, passage.drafts, passage.mood, rate)
+  }
+}
+
+// Nothing happens while a draft is held.
+spec fn keeps_holds(played: Take, passage: Passage, opening: Opening, previous: Int) -> Bool {
+  strokes = played.recording.strokes
+  played.frames.size == strokes.size and every at in 0..strokes.size {
+    since = if at == 0 { previous } else { played.frames[at - 1] }
+    played.frames[at] - since >= hold_before(strokes, at, opening, passage.drafts)
   }
 }
 
 spec fn is_take_of(
   played: Take,
   passage: Passage,
+  opening: Opening,
   start: Field,
   previous: Int,
   rate: Rate,
@@ -47,7 +64,8 @@ spec fn is_take_of(
   played.recording.start == start
     and follows_script(played.recording, passage.drafts, passage.cue)
     and is_on_time(played, passage, previous)
-    and is_within_top_speed(played, passage, previous, rate)
+    and is_within_top_speed(played, passage, opening, previous, rate)
+    and keeps_holds(played, passage, opening, previous)
 }
 
 // Each passage picks up the field and the time from the one before.
@@ -63,12 +81,21 @@ spec fn frame_before(scene: Scene, at: Int) -> Int {
   if at == 0 { -1 } else { scene.passages[at - 1].frame }
 }
 
+spec fn opening_of(scene: Scene, at: Int) -> Opening {
+  require 0 <= at <= scene.passages.size
+
+  if at == 0 { return Opening {} }
+  above = scene.passages[at - 1]
+  Opening { hold: if above.cue is :draft { above.drafts.last()?.hold else 0 } else { 0 } }
+}
+
 // The takes are those of the scene's first passages.
 spec fn performs(takes: [Take], scene: Scene) -> Bool {
   takes.size <= scene.passages.size and every at in 0..takes.size {
     is_take_of(
       takes[at],
       scene.passages[at],
+      opening_of(scene, at),
       field_before(takes, at),
       frame_before(scene, at),
       scene.rate,
@@ -92,6 +119,7 @@ pub fn perform(scene: Scene, seed: Int) -> List<Take> {
         == frame_before(scene, at) + frames_needed(
           scene.layout,
           scene.rate,
+          opening_of(scene, at),
           field_before(late.done, at),
           late.passage.drafts,
           late.passage.cue,
@@ -99,18 +127,20 @@ pub fn perform(scene: Scene, seed: Int) -> List<Take> {
         )
   }
 
-  var takes = List<Take>(), start = Field {}, previous = -1
+  var takes = List<Take>(), opening = Opening {}, start = Field {}, previous = -1
   var autocorrect = Autocorrect(scene.words)
   for at, passage in scene.passages {
     // The takes so far are a performance of the passages so far.
     invariant takes.size == at and performs(takes, scene)
     invariant start == field_before(takes, at) and previous == frame_before(scene, at)
+    invariant opening == opening_of(scene, at)
 
     // Each passage has its own random numbers, so that a change to one leaves the others alone.
     var rng = random.stream(seed, at)
     played = perform_passage(
       scene,
       passage,
+      opening,
       start,
       previous,
       edit autocorrect,
@@ -119,6 +149,7 @@ pub fn perform(scene: Scene, seed: Int) -> List<Take> {
       fail TooLate { passage, earliest: late.earliest, done: proof_only(takes) }
     }
 
+    opening = passage.next_opening()
     start = played.recording.field
     previous = passage.frame
     takes.push(played)
@@ -133,26 +164,31 @@ data NoTime { earliest: Int }
 fn perform_passage(
   scene: Scene,
   passage: Passage,
+  opening: Opening,
   start: Field,
   previous: Int,
   edit autocorrect: Autocorrect,
   edit rng: Rng,
 ) -> Take {
-  spec needed =
-    frames_needed(scene.layout, scene.rate, start, passage.drafts, passage.cue, passage.mood)
+  spec needed = frames_needed(
+    scene.layout, scene.rate, opening, start, passage.drafts, passage.cue, passage.mood,
+  )
   claim fails == (passage.frame < previous + needed)
   claim if fails NoTime(late) { late.earliest == previous + needed }
-  claim if succeeds { is_take_of(result, passage, start, previous, scene.rate) }
+  claim if succeeds {
+    is_take_of(result, passage, opening, start, previous, scene.rate)
+  }
 
   Passage { drafts, cue, mood, .. } = passage
-  earliest = previous + frames_needed(scene.layout, scene.rate, start, drafts, cue, mood)
+  earliest = previous + frames_needed(scene.layout, scene.rate, opening, start, drafts, cue, mood)
   if passage.frame < earliest { fail NoTime { earliest } }
 
   for at, manner in Manner.all {
     // The cue is made by one of the manners that are still to be tried.
     invariant at <= Int(Manner.flawless)
-      or (at <= Int(Manner.direct) and is_in_time(:direct, scene, passage, start, previous))
-      or (at <= Int(Manner.blunt) and is_in_time(:blunt, scene, passage, start, previous))
+      or (at <= Int(Manner.direct)
+        and is_in_time(:direct, scene, passage, opening, start, previous))
+      or (at <= Int(Manner.blunt) and is_in_time(:blunt, scene, passage, opening, start, previous))
 
     var attempt = Typist { manner, layout: scene.layout, autocorrect, rng: random.new(rng.next()) }
     recording = if manner.makes_mistakes() {
@@ -161,7 +197,7 @@ fn perform_passage(
       rehearse(manner, scene.layout, start, drafts, cue)
     }
 
-    gaps = rhythm.gaps(recording.strokes, drafts, mood, scene.rate, edit rng)
+    gaps = rhythm.gaps(recording.strokes, opening, drafts, mood, scene.rate, edit rng)
     if manner.makes_mistakes() and brisk_frames(gaps) > passage.frame - previous { continue }
     if schedule.fit(gaps, previous, passage.frame) is some(frames) {
       autocorrect = attempt.autocorrect
@@ -178,11 +214,13 @@ spec fn is_in_time(
   manner: Manner,
   scene: Scene,
   passage: Passage,
+  opening: Opening,
   start: Field,
   previous: Int,
 ) -> Bool {
   strokes = rehearse(manner, scene.layout, start, passage.drafts, passage.cue).strokes
-  previous + rushed_frames(strokes, passage.drafts, passage.mood, scene.rate) <= passage.frame
+  previous + rushed_frames(strokes, opening, passage.drafts, passage.mood, scene.rate)
+    <= passage.frame
 }
 
 // At top speed the typing looks mechanical, so mistakes are only kept if they fit at this pace.
@@ -193,6 +231,7 @@ fn brisk_frames(gaps: [Gap]) -> Int { gaps.sum(gap => 2 * gap.least + gap.usual)
 fn frames_needed(
   layout: Layout,
   rate: Rate,
+  opening: Opening,
   start: Field,
   drafts: [Draft],
   cue: Cue,
@@ -202,10 +241,10 @@ fn frames_needed(
   direct = rehearse(:direct, layout, start, drafts, cue)
   blunt = rehearse(:blunt, layout, start, drafts, cue)
   min(
-    rhythm.fewest_frames(flawless.strokes, drafts, mood, rate),
+    rhythm.fewest_frames(flawless.strokes, opening, drafts, mood, rate),
     min(
-      rhythm.fewest_frames(direct.strokes, drafts, mood, rate),
-      rhythm.fewest_frames(blunt.strokes, drafts, mood, rate),
+      rhythm.fewest_frames(direct.strokes, opening, drafts, mood, rate),
+      rhythm.fewest_frames(blunt.strokes, opening, drafts, mood, rate),
     ),
   )
 }

@@ -195,3 +195,30 @@ test "a listed word that there's no time for is saved for later, and used once" 
     played => played.recording.strokes.count(stroke => stroke.action is :autocorrect(_, _))
   ) == [0, 1, 0]
 }
+
+test "at top speed, the longer of a hold and the pause after its draft counts" {
+  // At 25 fps, a nervous typist finishes this draft on frame 8.
+  first = each("draft: Hi", "draft 8: Hi")
+  (next, rest, pause, after) = each(
+    ("send", "", 4, 0),
+    ("receive", ": ?", 1, 0),
+    ("end", "", 1, 0),
+    ("draft", ": Hi", 6, 0),
+    ("draft", ": Hi!", 6, 1),
+  )
+  for hold in [2, 3, 4, 5, 6, 7, 50, 999_999_999] {
+    script = "fps: 25\n{first}\nhold for {hold}\n{next}"
+    earliest = 8 + max(hold, pause) + after
+    expect earliest_frame("{script} {min(earliest - 1, 999_999_999)}{rest}") == earliest
+  }
+}
+
+test "with time to spare, a hold isn't added to the pause after its draft, or stretched" (
+  seed: Int,
+) {
+  plain = takes_of("draft: Hi\nsend 9000", seed)[0]
+  expect takes_of("draft: Hi\nhold for 20\nsend 9000", seed)[0].frames == plain.frames
+
+  held = takes_of("draft: Hi\nhold for 1000\nsend 9000", seed)[0]
+  expect held.frames.last_items(2) == [8000, 9000]
+}

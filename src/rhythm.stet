@@ -3,7 +3,7 @@ import random { Rng }
 import ./frames { Rate }
 import ./mood { Mood }
 import ./recording { Stroke }
-import ./scene { Draft }
+import ./scene { Draft, Opening }
 import ./schedule { Gap }
 
 // What goes on before a stroke. `rush` is a percentage of the mood's `rush_ms`, and `stretch` is
@@ -52,10 +52,12 @@ fn beat_between(previous: Stroke?, stroke: Stroke) -> Beat {
 }
 
 // The frames before the stroke `at` when the typist is at top speed. A stroke is made in the mood
-// of the draft that it leads to, or after the last draft, in the mood of the cue.
+// of the draft that it leads to, or after the last draft, in the mood of the cue. A hold runs
+// alongside the pause after its draft.
 pub spec fn rushed_gap(
   strokes: [Stroke],
   at: Int,
+  opening: Opening,
   drafts: [Draft],
   cue_mood: Mood,
   rate: Rate,
@@ -63,16 +65,35 @@ pub spec fn rushed_gap(
   require 0 <= at < strokes.size
 
   mood = drafts.get(strokes[..at].count(stroke => stroke.action is :hold))?.mood else cue_mood
-  rate.frames_in(mood.rush_ms * beat_between(strokes.get(at - 1), strokes[at]).rush / 100)
+  max(
+    rate.frames_in(mood.rush_ms * beat_between(strokes.get(at - 1), strokes[at]).rush / 100),
+    hold_before(strokes, at, opening, drafts),
+  )
 }
 
-pub spec fn rushed_frames(strokes: [Stroke], drafts: [Draft], cue_mood: Mood, rate: Rate) -> Int {
-  range_list(0, strokes.size).sum(at => rushed_gap(strokes, at, drafts, cue_mood, rate))
+// The hold of the draft that was finished just before the stroke `at`, or 0 if there's none.
+pub spec fn hold_before(strokes: [Stroke], at: Int, opening: Opening, drafts: [Draft]) -> Int {
+  require 0 <= at < strokes.size
+
+  if at == 0 { return opening.hold }
+  if strokes[at - 1].action is not :hold { return 0 }
+  drafts.get(strokes[..at - 1].count(stroke => stroke.action is :hold))?.hold else 0
+}
+
+pub spec fn rushed_frames(
+  strokes: [Stroke],
+  opening: Opening,
+  drafts: [Draft],
+  cue_mood: Mood,
+  rate: Rate,
+) -> Int {
+  range_list(0, strokes.size).sum(at => rushed_gap(strokes, at, opening, drafts, cue_mood, rate))
 }
 
 // The gap before each of a passage's strokes.
 pub fn gaps(
   strokes: [Stroke],
+  opening: Opening,
   drafts: [Draft],
   cue_mood: Mood,
   rate: Rate,
@@ -81,16 +102,16 @@ pub fn gaps(
   claim result.size == strokes.size
 
   // Luck has no part in the top speed.
-  claim result.sum(gap => gap.least) == rushed_frames(strokes, drafts, cue_mood, rate)
+  claim result.sum(gap => gap.least) == rushed_frames(strokes, opening, drafts, cue_mood, rate)
   claim every at in 0..strokes.size {
-    result[at].least == rushed_gap(strokes, at, drafts, cue_mood, rate)
+    result[at].least == rushed_gap(strokes, at, opening, drafts, cue_mood, rate)
   }
 
-  var found = List<Gap>(), drafts_done = 0
+  var found = List<Gap>(), drafts_done = 0, hold = opening.hold
   for at, stroke in strokes {
     invariant found.size == at and drafts_done == strokes[..at].count(done => done.action is :hold)
     invariant every i in 0..at {
-      found[i].least == rushed_gap(strokes, i, drafts, cue_mood, rate)
+      found[i].least == rushed_gap(strokes, i, opening, drafts, cue_mood, rate)
     }
 
     mood = drafts.get(drafts_done)?.mood else cue_mood
@@ -98,17 +119,27 @@ pub fn gaps(
     percent = 100 + rng.between(-mood.unevenness, mood.unevenness)
     least = rate.frames_in(mood.rush_ms * beat.rush / 100)
     usual = max(rate.frames_in(usual_ms(beat, mood) * percent / 100), least)
-    found.push(Gap { least, usual, most: usual * beat.stretch })
-    if stroke.action is :hold { drafts_done += 1 }
+    found.push(Gap { least, usual, most: usual * beat.stretch }.lasting(hold))
+    hold = 0
+    if stroke.action is :hold {
+      hold = drafts[drafts_done].hold
+      drafts_done += 1
+    }
   }
 
   found
 }
 
 // How long a passage's strokes take at top speed.
-pub fn fewest_frames(strokes: [Stroke], drafts: [Draft], cue_mood: Mood, rate: Rate) -> Int {
-  claim result == rushed_frames(strokes, drafts, cue_mood, rate)
+pub fn fewest_frames(
+  strokes: [Stroke],
+  opening: Opening,
+  drafts: [Draft],
+  cue_mood: Mood,
+  rate: Rate,
+) -> Int {
+  claim result == rushed_frames(strokes, opening, drafts, cue_mood, rate)
 
   var rng = random.new(0)
-  gaps(strokes, drafts, cue_mood, rate, edit rng).sum(gap => gap.least)
+  gaps(strokes, opening, drafts, cue_mood, rate, edit rng).sum(gap => gap.least)
 }

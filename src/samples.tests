@@ -50,10 +50,10 @@ pub type Line =
   | receive(spare: u8)
 
 // A draft's cue is given as the time to spare before it.
-pub data Directions { cue: u8? }
+pub data Directions { cue: u8? = none, hold: u8 = 0 }
 
 // What the scene asks of one draft, in frames.
-pub data Timing { cue: Int? = none }
+pub data Timing { cue: Int? = none, hold: Int }
 
 pub data Sample { lines: List<Line>, layout: Keys, fps: Fps, seed: Int }
 
@@ -76,7 +76,7 @@ pub fn Sample.stage(self) -> Staged {
   for line in @lines.first_items(16) + [Line.receive(255)] {
     match line {
       :mood(mood) => staged.script += "mood: {mood.name}\n"
-      :draft(pieces) => @add_draft(edit staged, phrase(pieces), Directions { cue: none })
+      :draft(pieces) => @add_draft(edit staged, phrase(pieces), Directions {})
       :directed(pieces, directions) => @add_draft(edit staged, phrase(pieces), directions)
       :send(spare) => if not staged.draft.is_empty() {
         staged.frame = @workable_frame(staged, "send", "", spare)
@@ -95,7 +95,7 @@ pub fn Sample.stage(self) -> Staged {
 }
 
 fn Sample.add_draft(self, edit staged: Staged, text: Str, directions: Directions) {
-  var timing = Timing {}
+  var timing = Timing { hold: directions.hold }
   if directions.cue is some(spare) {
     staged.frame = @workable_frame(staged, "draft", ": {text}", spare)
     staged.script += "draft {staged.frame}: {text}\n"
@@ -104,6 +104,7 @@ fn Sample.add_draft(self, edit staged: Staged, text: Str, directions: Directions
     staged.script += "draft: {text}\n"
   }
 
+  if timing.hold > 0 { staged.script += "hold for {timing.hold}\n" }
   staged.draft = text
   staged.story.push("draft: {text}")
   staged.timings.push(timing)

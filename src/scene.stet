@@ -5,7 +5,8 @@ import ./frames { Frame, Rate }
 import ./keyboard { Layout }
 import ./mood { Mood }
 
-pub data Draft { glyphs: List<Glyph>, mood: Mood }
+// Nothing may happen until `hold` frames after the draft is finished.
+pub data Draft { glyphs: List<Glyph>, mood: Mood, hold: Frame = 0 }
 
 pub type Cue =
   | send
@@ -30,6 +31,13 @@ pub fn Cue.action(self) -> Action {
 // Some drafts, and the cue that they lead up to. `mood` and `line` are the cue's.
 pub data Passage { drafts: List<Draft>, cue: Cue, frame: Frame, mood: Mood, line: Int }
 
+// What a passage takes over from the one above it. `hold` is that of a cued draft.
+pub data Opening { hold: Frame = 0 }
+
+pub fn Passage.next_opening(self) -> Opening {
+  Opening { hold: if @cue is :draft { @drafts[@drafts.size - 1].hold } else { 0 } }
+}
+
 pub data Scene {
   contact: Text = "Messages",
   clock: Text = "23:41",
@@ -40,6 +48,8 @@ pub data Scene {
 }
 
 pub data ScriptError { line: Int, message: Text }
+
+type Hold = Int where 1 <= it <= 999_999_999
 
 type Parser {
   scene: Scene,
@@ -87,6 +97,8 @@ fn Parser.read_line(edit self, line: Str) {
       fail @error("a cue is written as `send 240`, `receive 240: text` or `end 240`")
     }
     (["draft", ..], _) => fail @error("a draft is written as `draft: text` or `draft 240: text`")
+    (["hold", "for", frames], none) => @add_hold(frames)
+    (["hold", ..], _) => fail @error("a hold is written as `hold for 48`")
     (["mood"], some(name)) => @set_mood(name)
     (["words"], some(words)) => @add_words(words)
     ([name], some(text)) => @set(name, text)
@@ -103,6 +115,22 @@ fn Parser.add_draft(edit self, text: Str) {
   @drafts.push(Draft { glyphs: glyphs_of(text), mood: @mood })
   @last_draft_line = @line
   @has_text = not text.is_empty()
+}
+
+fn Parser.add_hold(edit self, digits: Str) {
+  frames = digits.parse_digits(10).map(number => Hold.of(number)) else none
+  some(hold) = frames else fail @error("a hold is a whole number of frames from 1 to 999999999")
+
+  edit draft = @latest_draft() else fail @error("a hold has to follow a draft")
+  if draft.hold > 0 { fail @error("the draft above is already held") }
+  draft.hold = hold
+}
+
+// The last draft, unless a cue has come after it.
+fn Parser.latest_draft(self) -> edit Draft? {
+  if not @drafts.is_empty() { return @drafts.last() }
+  edit passage = try @scene.passages.last()
+  if passage.cue is :draft { passage.drafts.last() } else { none }
 }
 
 fn Parser.add_cue(edit self, take cue: Cue, digits: Str) {

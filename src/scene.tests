@@ -53,6 +53,29 @@ test "a cued draft is checked like any cue" {
   expect problem("draft: a\ndraft 50:\nsend 90").starts_with("3: there's nothing to send")
 }
 
+test "a hold belongs to the draft above it, cued or not" {
+  scene = parse(
+    "draft: a\nhold for 1\ndraft: b\ndraft 90: c\n# Wait.\n\nmood: sad\nfps: 25\nhold for 999999999"
+  )
+  expect scene.passages[0].drafts.map(draft => Int(draft.hold)) == [1, 0, 999_999_999]
+}
+
+test "a hold that's out of place or out of range is refused" {
+  expect problem("hold for 5\ndraft 90: a") == "1: a hold has to follow a draft"
+  expect problem("{each("draft", "draft 50")}: a\n{each("send 90", "receive 90: b")}\nhold for 5")
+    == "3: a hold has to follow a draft"
+  expect problem("{each("draft", "draft 50")}: a\nhold for 5\nmood: sad\nhold for 5")
+    == "4: the draft above is already held"
+  expect problem("draft: a\nhold for 5").starts_with("1: this draft needs a cue")
+}
+
+test "a hold is a number of frames" {
+  expect problem("draft: a\nhold for {each("0", "-1", "1.5", "2s", "1000000000", "9".repeat(30))}")
+    == "2: a hold is a whole number of frames from 1 to 999999999"
+  expect problem("draft: a\n{each("hold", "hold 5", "hold: 5", "hold for", "hold for 5: a")}")
+    == "2: a hold is written as `hold for 48`"
+}
+
 test "a mistake in the scene is reported with its line" {
   expect problem("") == "1: the scene has no drafts or cues"
   expect problem("draft: a\n# b").starts_with("1: this draft needs a cue")

@@ -3,6 +3,11 @@
 // The frames from one stroke to the next: in a rush, at ease, and with time to kill.
 pub data Gap { least: Int, usual: Int, most: Int } where 1 <= least <= usual <= most
 
+// The gap, or a wait of so many frames that runs alongside it, whichever is longer.
+pub fn Gap.lasting(self, frames: Int) -> Gap {
+  Gap { least: max(@least, frames), usual: max(@usual, frames), most: max(@most, frames) }
+}
+
 // The frame of each stroke, such that the last is `cue`, or none if even a rush wouldn't get there
 // from the frame `previous`. Time that the gaps can't absorb passes before the first stroke.
 pub fn fit(gaps: [Gap], previous: Int, cue: Int) -> List<Int>? {

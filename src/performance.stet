@@ -199,7 +199,8 @@ fn perform_passage(
 
     gaps = rhythm.gaps(recording.strokes, opening, drafts, mood, scene.rate, edit rng)
     if manner.makes_mistakes() and brisk_frames(gaps) > passage.frame - previous { continue }
-    if schedule.fit(gaps, previous, passage.frame) is some(frames) {
+    shares = rhythm.shares(recording.strokes)
+    if schedule.fit(gaps, shares, previous, passage.frame) is some(frames) {
       autocorrect = attempt.autocorrect
       return Take { recording, frames, manner }
     }

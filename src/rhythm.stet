@@ -130,6 +130,11 @@ pub fn gaps(
   found
 }
 
+// Each gap's share of the time that's left over when the pauses have grown as far as they go.
+pub fn shares(strokes: [Stroke]) -> List<Int> {
+  List.filled_by(strokes.size, at => if at == 0 { 1 } else { 0 })
+}
+
 // How long a passage's strokes take at top speed.
 pub fn fewest_frames(
   strokes: [Stroke],

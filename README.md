@@ -29,6 +29,7 @@ Open the SVG in a browser. It plays once, from frame 0. For another take, add `-
 | `draft: TEXT` | The typist gets to this text, and stops to look at it. With no text, it's all deleted. |
 | `draft FRAME: TEXT` | A cued draft, which is finished on this frame. A scene may finish with one. |
 | `hold for N` | The draft above, cued or not, stays as it is. The log's next row comes at least N frames after the draft's, where N is from 1 to 999,999,999. |
+| `start FRAME` | The next draft's first keystroke is on this frame, so that draft has to change the text. The drafts above are finished before then, and the last stays in the field. |
 | `send FRAME` | The last draft goes out on this frame. |
 | `receive FRAME: TEXT` | A message arrives. The drafts above it are finished by then, and the last stays in the field. |
 | `end FRAME` | The scene ends, with the last draft unsent. It's only needed if that draft isn't cued. |

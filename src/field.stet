@@ -30,6 +30,7 @@ pub type Action =
   | send
   | receive(List<Glyph>)
   | end
+  | start  // the typist is about to make a cued keystroke
 
 // The text on each side of the cursor.
 pub data Field { before: List<Glyph> = [], after: List<Glyph> = [] }
@@ -61,7 +62,7 @@ pub fn Field.apply(edit self, action: Action) {
       @before.extend(word)
     }
     :send => self = Field {}
-    :hold | :receive(_) | :end => {}
+    :hold | :receive(_) | :end | :start => {}
   }
 }
 
@@ -71,7 +72,7 @@ pub spec fn is_possible(before: [Glyph], after: [Glyph], action: Action) -> Bool
     :backspace => before.size > 0
     :cursor(position) => position <= before.size + after.size
     :autocorrect(replaced, _) => replaced <= before.size
-    :key(_) | :hold | :send | :receive(_) | :end => true
+    :key(_) | :hold | :send | :receive(_) | :end | :start => true
   }
 }
 
@@ -85,7 +86,7 @@ pub spec fn before_cursor(before: [Glyph], after: [Glyph], action: Action) -> [G
     :cursor(position) => (before + after)[..position]
     :autocorrect(replaced, word) => before[..before.size - replaced] + word
     :send => []
-    :hold | :receive(_) | :end => before
+    :hold | :receive(_) | :end | :start => before
   }
 }
 

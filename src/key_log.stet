@@ -7,7 +7,7 @@ import ./performance { Take }
 data Cells { event: Text, text: Text = "", number: Text = "" }
 
 // `field` is as it was before the action.
-fn cells_for(action: Action, field: Field) -> Cells {
+fn cells_for(action: Action, field: Field) -> Cells? {
   match action {
     :key(" ") => Cells { event: "space" }  // A phone gives it a sound of its own.
     :key(glyph) => Cells { event: "key", text: glyph }
@@ -20,6 +20,7 @@ fn cells_for(action: Action, field: Field) -> Cells {
     :send => Cells { event: "send", text: field.text() }
     :receive(message) => Cells { event: "receive", text: message.join("") }
     :end => Cells { event: "end" }
+    :start => none  // The next stroke has its frame.
   }
 }
 
@@ -30,8 +31,17 @@ pub fn write(takes: [Take], rate: Rate) -> Text {
   for played in takes {
     for at, stroke in played.recording.strokes {
       frame = played.frames[at]
-      Cells { event, text, number } = cells_for(stroke.action, field)
-      writer.write_row(["{frame}", rate.seconds_at(frame), event, text, number, stroke.reason.name])
+      if cells_for(stroke.action, field) is some(Cells { event, text, number }) {
+        writer.write_row([
+          "{frame}",
+          rate.seconds_at(frame),
+          event,
+          text,
+          number,
+          stroke.reason.name,
+        ])
+      }
+
       field.apply(stroke.action)
     }
   }

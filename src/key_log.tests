@@ -55,6 +55,56 @@ test "the log of a held draft, and of a cued one that ends the scene" (seed: Int
     """
 }
 
+test "the log of a start, a cued draft and a hold, all at top speed" (seed: Int) {
+  expect log_of("fps: 25\nstart 50\ndraft 53: No\nhold for 40\ndraft: Ok\nsend 105\n", seed) == """
+    frame,seconds,event,text,number,reason
+    50,2.000,key,N,,script
+    52,2.080,key,o,,script
+    53,2.120,draft,No,,script
+    93,3.720,backspace,,,script
+    94,3.760,backspace,,,script
+    98,3.920,key,O,,script
+    100,4.000,key,k,,script
+    101,4.040,draft,Ok,,script
+    105,4.200,send,Ok,,script
+
+    """
+}
+
+test "the log of a draft that waits in the field for a start" (seed: Int) {
+  script = "fps: 25\nmood: sad\ndraft 12: Hi\nreceive 30: Well?\nstart 80\ndraft: Hi x\nsend 90\n"
+  expect log_of(script, seed) == """
+    frame,seconds,event,text,number,reason
+    8,0.320,key,H,,script
+    11,0.440,key,i,,script
+    12,0.480,draft,Hi,,script
+    30,1.200,receive,Well?,,script
+    80,3.200,space,,,script
+    83,3.320,key,x,,script
+    84,3.360,draft,Hi x,,script
+    90,3.600,send,Hi x,,script
+
+    """
+}
+
+test "after a start, the time that's left over passes with the last draft in the field" (
+  seed: Int,
+) {
+  script = """
+    start 24
+    draft: I'm sorry you feel that I missed your big night
+    hold for 72
+    draft: I'm sorry that I missed your big night
+    {each("send 2000", "receive 2000: ?", "end 2000", "start 2000\ndraft 3000:")}
+    """
+  rows = replay(log_of(script, seed)).filter(row => row.frame <= 2000)
+  held = rows.find_where(row => row.event == "draft") else panic("no draft")
+  expect rows[0].frame == 24 and rows[held + 1].frame - rows[held].frame >= 72
+
+  [finished, cue] = rows.last_items(2) else panic("expected two")
+  expect finished.event == "draft" and finished.frame < 1200 and cue.frame == 2000
+}
+
 test "replaying the log gives every draft in order, and each message on its frame" (
   sample: Sample,
 ) {
@@ -72,14 +122,28 @@ test "each draft in the log is timed as the scene directs" (sample: Sample) {
   rows = replay(log_of(staged.script, sample.seed))
   draft_rows = List.filled_by(rows.size, at => at).filter(at => rows[at].event == "draft")
   expect draft_rows.size == staged.timings.size
+  var started: Int? = none  // the row of the latest start
   for number, timing in staged.timings {
     at = draft_rows[number]
     expect rows[at + 1].frame - rows[at].frame >= timing.hold
+    if timing.start is some(frame) {
+      first =
+        (rows[..at].find_last_where(row => row.event is "draft" | "send" | "receive") else -1) + 1
+      expect rows[first].frame == frame and is_keystroke(rows[first])
+      started = first
+    }
+
     if timing.cue is some(frame) {
       expect rows[at].frame == frame
 
       // Unless the draft is a repeat, its last keystroke is just before.
-      if at > 0 and is_keystroke(rows[at - 1]) { expect rows[at - 1].frame == frame - 1 }
+      may_be_early =
+        started is some(first) and not rows[first..at].any(row => row.event is "send" | "receive")
+      if at > 0 and is_keystroke(rows[at - 1]) and not may_be_early {
+        expect rows[at - 1].frame == frame - 1
+      }
+
+      started = none
     }
   }
 }

@@ -122,3 +122,28 @@ test "a cued draft that's too early is refused, and one that's tight gets a note
     expect run_command("in --svg a.svg --log a.csv") == CommandResult { stderr: note }
   })
 }
+
+test "holds count toward the earliest frame of a send or a start" with scenarios {
+  with_tool(() => {
+    write_file("in", "fps: 25\nstart 50\ndraft 53: No\nhold for 40\ndraft: Ok\nsend 104\n")
+    expect run_command("in --svg a.svg --log a.csv") == failure(
+      1,
+      "line 6: the typist can't get there in time for frame 104. The earliest is frame 105",
+    )
+
+    write_file("in", "fps: 25\ndraft: Hi\nhold for 30\nstart 37\ndraft: Hi you\nsend 200\n")
+    expect run_command("in --svg a.svg --log a.csv") == failure(
+      1,
+      "line 4: the typist can't get there in time for frame 37. The earliest is frame 38",
+    )
+    expect read_file("a.csv") is none and read_file("a.svg") is none
+  })
+}
+
+test "a start with nothing to type is a mistake in the scene" with scenarios {
+  with_tool(() => {
+    write_file("in", "draft: Hi\nreceive 100: Well?\nstart 150\ndraft: Hi\nsend 300\n")
+    expect run_command("in --svg a.svg --log a.csv")
+      == failure(2, "line 3: a start has to be followed by a draft that changes the field's text")
+  })
+}

@@ -18,13 +18,14 @@ pub data Take { recording: Recording, frames: List<Int>, manner: Manner }
 // `done` has the takes of the passages before it.
 pub data TooLate { passage: Passage, earliest: Int, done: ProofOnly<List<Take>> }
 
-// Each stroke has a frame of its own after `previous`, and the last is the cue, on its frame.
-spec fn is_on_time(played: Take, passage: Passage, previous: Int) -> Bool {
+// Each stroke has a frame of its own after `previous`, and the last is the cue, on its frame. But
+// if the cue at `previous` is a start, the first stroke is on that very frame.
+spec fn is_on_time(played: Take, passage: Passage, opening: Opening, previous: Int) -> Bool {
   frames = played.frames
   frames.size == played.recording.strokes.size
     and played.recording.strokes.last()?.action == passage.cue.action()
     and frames.last() == passage.frame
-    and frames[0] > previous
+    and (if opening.is_started { frames[0] == previous } else { frames[0] > previous })
     and every at in 1..frames.size { frames[at - 1] < frames[at] }
 }
 
@@ -63,7 +64,7 @@ spec fn is_take_of(
 ) -> Bool {
   played.recording.start == start
     and follows_script(played.recording, passage.drafts, passage.cue)
-    and is_on_time(played, passage, previous)
+    and is_on_time(played, passage, opening, previous)
     and is_within_top_speed(played, passage, opening, previous, rate)
     and keeps_holds(played, passage, opening, previous)
 }
@@ -86,7 +87,10 @@ spec fn opening_of(scene: Scene, at: Int) -> Opening {
 
   if at == 0 { return Opening {} }
   above = scene.passages[at - 1]
-  Opening { hold: if above.cue is :draft { above.drafts.last()?.hold else 0 } else { 0 } }
+  Opening {
+    hold: if above.cue is :draft { above.drafts.last()?.hold else 0 } else { 0 },
+    is_started: above.cue is :start,
+  }
 }
 
 // The takes are those of the scene's first passages.
@@ -199,7 +203,7 @@ fn perform_passage(
 
     gaps = rhythm.gaps(recording.strokes, opening, drafts, mood, scene.rate, edit rng)
     if manner.makes_mistakes() and brisk_frames(gaps) > passage.frame - previous { continue }
-    shares = rhythm.shares(recording.strokes)
+    shares = rhythm.shares(recording.strokes, opening)
     if schedule.fit(gaps, shares, previous, passage.frame) is some(frames) {
       autocorrect = attempt.autocorrect
       return Take { recording, frames, manner }

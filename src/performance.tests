@@ -28,7 +28,11 @@ test "after any scene, the frame that's named is the first that works, whatever 
 ) {
   staged = sample.stage()
   (first, second) = ("draft: {phrase(drafts[0])}", "{phrase(drafts[1])}?")
-  (cue, rest) = each(("draft: {second}\nsend", ""), ("draft", ": {second}"))
+  (cue, rest) = each(
+    ("draft: {second}\nsend", ""),
+    ("draft", ": {second}"),
+    ("hold for 30\nstart", "\ndraft 999999999: {second}"),
+  )
   script = "{staged.script}{first}\n{cue}"
   earliest = earliest_frame("{script} {staged.frame + 1}{rest}", sample.seed)
   expect refusal("{script} {earliest - 1}{rest}", seed) == earliest
@@ -205,11 +209,12 @@ test "at top speed, the longer of a hold and the pause after its draft counts" {
     ("end", "", 1, 0),
     ("draft", ": Hi", 6, 0),
     ("draft", ": Hi!", 6, 1),
+    ("start", "\nmood: sad\ndraft 999999999: Hi!", 9, 0),
   )
-  for hold in [2, 3, 4, 5, 6, 7, 50, 999_999_999] {
+  for hold in [2, 3, 4, 5, 6, 7, 9, 10, 50, 999_999_990] {
     script = "fps: 25\n{first}\nhold for {hold}\n{next}"
     earliest = 8 + max(hold, pause) + after
-    expect earliest_frame("{script} {min(earliest - 1, 999_999_999)}{rest}") == earliest
+    expect earliest_frame("{script} {earliest - 1}{rest}") == earliest
   }
 }
 
@@ -221,4 +226,15 @@ test "with time to spare, a hold isn't added to the pause after its draft, or st
 
   held = takes_of("draft: Hi\nhold for 1000\nsend 9000", seed)[0]
   expect held.frames.last_items(2) == [8000, 9000]
+}
+
+test "an earliest frame is named even if it's too late to be cued" {
+  expect earliest_frame("draft 100: Hi\nhold for 999999999\nsend 999999999") == 1_000_000_099
+}
+
+test "a draft's first keystroke takes no more time after a start" (mood: Mood, fps: Fps) {
+  setup = "fps: {fps.text}\nmood: {mood.name}"
+  first_key = earliest_frame("{setup}\nreceive 0: ?\ndraft 1: a") - 1
+  expect first_key == halves(6, mood, fps.thousandths)
+  expect refusal("{setup}\nreceive 0: ?\nstart {first_key}\ndraft {first_key + 1}: a", 1) is none
 }

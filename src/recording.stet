@@ -47,7 +47,7 @@ pub spec fn replay(start: Field, strokes: [Stroke]) -> Replay {
   }
 }
 
-spec fn is_cue(action: Action) -> Bool { action is :send | :receive(_) | :end }
+spec fn is_cue(action: Action) -> Bool { action is :send | :receive(_) | :end | :start }
 
 pub type Recording {
   pub readonly start: Field,

@@ -41,7 +41,7 @@ fn beat_between(previous: Stroke?, stroke: Stroke) -> Beat {
   match (previous?.action, stroke.action) {
     (_, :send) => :hover
     (_, :receive(_) | :end) => :wait
-    (none | some(:hold), _) => :regret
+    (none | some(:hold), _) | (_, :start) => :regret
     (_, :hold) | (some(:autocorrect(_, _)), _) => :instant
     (some(:backspace), :backspace) | (some(:cursor(_)), :cursor(_)) => :repeat
     (some(:key(" ")), :key(_)) => :new_word
@@ -53,7 +53,7 @@ fn beat_between(previous: Stroke?, stroke: Stroke) -> Beat {
 
 // The frames before the stroke `at` when the typist is at top speed. A stroke is made in the mood
 // of the draft that it leads to, or after the last draft, in the mood of the cue. A hold runs
-// alongside the pause after its draft.
+// alongside the pause after its draft, and the pause before a start isn't taken again after it.
 pub spec fn rushed_gap(
   strokes: [Stroke],
   at: Int,
@@ -64,6 +64,7 @@ pub spec fn rushed_gap(
 ) -> Int {
   require 0 <= at < strokes.size
 
+  if at == 0 and opening.is_started { return 0 }
   mood = drafts.get(strokes[..at].count(stroke => stroke.action is :hold))?.mood else cue_mood
   max(
     rate.frames_in(mood.rush_ms * beat_between(strokes.get(at - 1), strokes[at]).rush / 100),
@@ -119,7 +120,14 @@ pub fn gaps(
     percent = 100 + rng.between(-mood.unevenness, mood.unevenness)
     least = rate.frames_in(mood.rush_ms * beat.rush / 100)
     usual = max(rate.frames_in(usual_ms(beat, mood) * percent / 100), least)
-    found.push(Gap { least, usual, most: usual * beat.stretch }.lasting(hold))
+    found.push(
+      if at == 0 and opening.is_started {
+        Gap { least: 0, usual: 0, most: 0 }
+      } else {
+        Gap { least, usual, most: usual * beat.stretch }.lasting(hold)
+      }
+    )
+
     hold = 0
     if stroke.action is :hold {
       hold = drafts[drafts_done].hold
@@ -131,8 +139,9 @@ pub fn gaps(
 }
 
 // Each gap's share of the time that's left over when the pauses have grown as far as they go.
-pub fn shares(strokes: [Stroke]) -> List<Int> {
-  List.filled_by(strokes.size, at => if at == 0 { 1 } else { 0 })
+pub fn shares(strokes: [Stroke], opening: Opening) -> List<Int> {
+  waiting = if opening.is_started { strokes.size - 1 } else { 0 }
+  List.filled_by(strokes.size, at => if at == waiting { 1 } else { 0 })
 }
 
 // How long a passage's strokes take at top speed.

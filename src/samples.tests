@@ -49,11 +49,11 @@ pub type Line =
   | send(spare: u8)
   | receive(spare: u8)
 
-// A draft's cue is given as the time to spare before it.
-pub data Directions { cue: u8? = none, hold: u8 = 0 }
+// A draft's start and its cue are each given as the time to spare before them.
+pub data Directions { start: u8? = none, cue: u8? = none, hold: u8 = 0 }
 
 // What the scene asks of one draft, in frames.
-pub data Timing { cue: Int? = none, hold: Int }
+pub data Timing { start: Int? = none, cue: Int? = none, hold: Int }
 
 pub data Sample { lines: List<Line>, layout: Keys, fps: Fps, seed: Int }
 
@@ -96,6 +96,12 @@ pub fn Sample.stage(self) -> Staged {
 
 fn Sample.add_draft(self, edit staged: Staged, text: Str, directions: Directions) {
   var timing = Timing { hold: directions.hold }
+  if directions.start is some(spare) and text != staged.draft {
+    staged.frame = @workable_frame(staged, "start", "\ndraft 999999999: {text}", spare)
+    staged.script += "start {staged.frame}\n"
+    timing.start = staged.frame
+  }
+
   if directions.cue is some(spare) {
     staged.frame = @workable_frame(staged, "draft", ": {text}", spare)
     staged.script += "draft {staged.frame}: {text}\n"

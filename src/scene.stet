@@ -13,29 +13,36 @@ pub type Cue =
   | receive(List<Glyph>)
   | end
   | draft  // the passage's last draft is finished
+  | start  // the next passage's first keystroke is made
 
 pub fn Cue.action(self) -> Action {
   // The claims about cues are stated by this function, so it needs its own.
   claim (result is :send) == (self is :send) and (result is :end) == (self is :end)
   claim if self is :receive(message) { result == :receive(message) }
-  claim (result is :hold) == (self is :draft)
+  claim (result is :hold) == (self is :draft) and (result is :start) == (self is :start)
 
   match self {
     :send => :send
     :receive(message) => :receive(message)
     :end => :end
     :draft => :hold
+    :start => :start
   }
 }
 
-// Some drafts, and the cue that they lead up to. `mood` and `line` are the cue's.
+// Some drafts, and the cue that they lead up to. `mood` and `line` are the cue's, and a start's
+// mood is that of the draft that it begins.
 pub data Passage { drafts: List<Draft>, cue: Cue, frame: Frame, mood: Mood, line: Int }
 
-// What a passage takes over from the one above it. `hold` is that of a cued draft.
-pub data Opening { hold: Frame = 0 }
+// What a passage takes over from the one above it. `hold` is that of a cued draft, and after a
+// start, the first stroke is on the start's own frame.
+pub data Opening { hold: Frame = 0, is_started: Bool = false }
 
 pub fn Passage.next_opening(self) -> Opening {
-  Opening { hold: if @cue is :draft { @drafts[@drafts.size - 1].hold } else { 0 } }
+  Opening {
+    hold: if @cue is :draft { @drafts[@drafts.size - 1].hold } else { 0 },
+    is_started: @cue is :start,
+  }
 }
 
 pub data Scene {
@@ -58,7 +65,7 @@ type Parser {
   settings_seen: Set<Text> = Set(),
   drafts: List<Draft> = [],  // those since the last cue
   last_draft_line: Int = 0,
-  has_text: Bool = false,  // whether the field will have something to send
+  text: Text = "",  // what will be in the field
 }
 
 pub fn parse(text: Str) -> Scene {
@@ -93,8 +100,9 @@ fn Parser.read_line(edit self, line: Str) {
     (["send", frame], none) => @add_cue(:send, frame)
     (["receive", frame], some(text)) => @add_cue(:receive(glyphs_of(text)), frame)
     (["end", frame], none) => @add_cue(:end, frame)
-    (["send" | "receive" | "end", ..], _) => {
-      fail @error("a cue is written as `send 240`, `receive 240: text` or `end 240`")
+    (["start", frame], none) => @add_cue(:start, frame)
+    (["send" | "receive" | "end" | "start", ..], _) => {
+      fail @error("a cue is written as `send 240`, `receive 240: text`, `start 240` or `end 240`")
     }
     (["draft", ..], _) => fail @error("a draft is written as `draft: text` or `draft 240: text`")
     (["hold", "for", frames], none) => @add_hold(frames)
@@ -111,13 +119,36 @@ fn is_unprintable(char: Char) -> Bool {
   char.is_unsafe_to_print() or char is '\u{fffe}' | '\u{ffff}'
 }
 
+// The last cue, if it's a start whose draft hasn't come yet.
+fn Parser.open_start(self) -> edit Passage? {
+  edit passage = try @scene.passages.last()
+  if passage.cue is :start and @drafts.is_empty() { passage } else { none }
+}
+
+fn needs_draft(start: Passage) -> ScriptError {
+  ScriptError {
+    line: start.line,
+    message: "a start has to be followed by a draft that changes the field's text",
+  }
+}
+
 fn Parser.add_draft(edit self, text: Str) {
+  (mood, is_change) = (@mood, text != @text)
+  if edit @open_start() is some(start) {
+    if not is_change { fail needs_draft(start) }
+    start.mood = mood
+  }
+
   @drafts.push(Draft { glyphs: glyphs_of(text), mood: @mood })
   @last_draft_line = @line
-  @has_text = not text.is_empty()
+  @text = text
 }
 
 fn Parser.add_hold(edit self, digits: Str) {
+  if @open_start() is some(start) {
+    fail @error("a hold can't come between the start on line {start.line} and its draft")
+  }
+
   frames = digits.parse_digits(10).map(number => Hold.of(number)) else none
   some(hold) = frames else fail @error("a hold is a whole number of frames from 1 to 999999999")
 
@@ -134,6 +165,7 @@ fn Parser.latest_draft(self) -> edit Draft? {
 }
 
 fn Parser.add_cue(edit self, take cue: Cue, digits: Str) {
+  if @open_start() is some(start) { fail needs_draft(start) }
   frame = digits.parse_digits(10).map(number => Frame.of(number)) else none
   some(cued) = frame else fail @error("a frame is a whole number from 0 to 999999999")
   if @scene.passages.last() is some(previous) and cued <= previous.frame {
@@ -142,11 +174,11 @@ fn Parser.add_cue(edit self, take cue: Cue, digits: Str) {
 
   if cue is :receive(message) and message.is_empty() { fail @error("the message is empty") }
   if cue is :send {
-    if not @has_text {
+    if @text.is_empty() {
       fail @error("there's nothing to send: write a draft with some text first")
     }
 
-    @has_text = false
+    @text = ""
   }
 
   @scene.passages.push(Passage {
@@ -196,6 +228,7 @@ fn layout_problem(error: keyboard.LayoutError) -> Text {
 }
 
 fn Parser.finish(take self) -> Scene {
+  if @open_start() is some(start) { fail needs_draft(start) }
   if not @drafts.is_empty() {
     message = "this draft needs a cue after it, such as `send 240` or `end 240`"
     fail ScriptError { line: @last_draft_line, message }

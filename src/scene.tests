@@ -76,6 +76,33 @@ test "a hold is a number of frames" {
     == "2: a hold is written as `hold for 48`"
 }
 
+test "a start ends the passage above it, in the mood of the draft below it" {
+  scene =
+    parse("draft: a\nstart 50\n# Later.\n\nmood: sad\nwords: b\ndraft:\nmood: calm\ndraft 90: c")
+  [started, _] = scene.passages else panic("expected two passages")
+  expect (started.cue, started.frame, started.line, started.mood) == (:start, 50, 2, :sad)
+  expect started.drafts.map(draft => draft.mood) == [:nervous]
+}
+
+test "a start needs a draft that changes the field's text" {
+  refusal = "3: a start has to be followed by a draft that changes the field's text"
+  next = each("send 200", "receive 200: a", "end 200", "start 200", "draft: Hi", "draft 200:  Hi ")
+  expect problem("draft: Hi\nreceive 100: Well?\nstart 150\n{next}") == refusal
+  expect problem("draft: Hi\nreceive 100: Well?\nstart 150\n{next}\ndraft 300: Oh") == refusal
+  expect problem("draft: Hi\nsend 100\nstart 150\n# No more.") == refusal
+  expect problem("draft: Hi\nsend 100\nstart 150\ndraft 200:") == refusal
+  expect problem("draft: Hi\nsend 100\nstart 150\ndraft 200: Hi") == "no problem"
+  expect problem("draft: Hi\nstart 50\nhold for 5\ndraft 90: Oh")
+    == "3: a hold can't come between the start on line 2 and its draft"
+}
+
+test "a start is checked like any cue" {
+  expect problem("draft 9: a\nstart 9") == "2: frame 9 isn't after frame 9, cued on line 1"
+  expect problem("start 9\ndraft 9: a") == "2: frame 9 isn't after frame 9, cued on line 1"
+  expect problem(each("start", "start: 9", "start 9: a")).starts_with("1: a cue is written")
+  expect problem("start 9\ndraft: a").starts_with("2: this draft needs a cue")
+}
+
 test "a mistake in the scene is reported with its line" {
   expect problem("") == "1: the scene has no drafts or cues"
   expect problem("draft: a\n# b").starts_with("1: this draft needs a cue")

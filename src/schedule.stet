@@ -1,7 +1,7 @@
 // Fits a run of strokes between two cues.
 
 // The frames from one stroke to the next: in a rush, at ease, and with time to kill.
-pub data Gap { least: Int, usual: Int, most: Int } where 1 <= least <= usual <= most
+pub data Gap { least: Int, usual: Int, most: Int } where 0 <= least <= usual <= most
 
 // The gap, or a wait of so many frames that runs alongside it, whichever is longer.
 pub fn Gap.lasting(self, frames: Int) -> Gap {

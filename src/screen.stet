@@ -66,7 +66,7 @@ fn Phone.apply(edit self, stroke: Stroke, frame: Int) {
       start = @field.before.size - replaced
       @swapped = Line { start, end: start + word.size }
     }
-    :key(_) | :backspace | :cursor(_) | :hold | :end => {}
+    :key(_) | :backspace | :cursor(_) | :hold | :end | :start => {}
   }
 
   @field.apply(stroke.action)
@@ -94,7 +94,7 @@ fn Phone.show_touch(edit self, action: Action, frame: Int, rate: Rate) {
     :key(glyph) => (:key(glyph), 100)
     :backspace => (:backspace, 100)
     :cursor(_) => (:slide, 300)
-    :autocorrect(_, _) | :hold | :send | :receive(_) | :end => return
+    :autocorrect(_, _) | :hold | :send | :receive(_) | :end | :start => return
   }
 
   if @last_touch is some(at) and @film.spans[at].until is some(until) and until > frame {

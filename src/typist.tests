@@ -23,7 +23,7 @@ fn keys(script: Str, manner: Manner) -> Text {
       :cursor(position) => "[{position}]"
       :autocorrect(_, word) => "({word.join("")})"
       :hold => "/"
-      :send | :receive(_) | :end => "!"
+      :send | :receive(_) | :end | :start => "!"
     })
     .join("")
 }

@@ -1,8 +1,9 @@
 import random
 import unicode
 import ./log_reader { Row, characters, replay }
+import ./mood { Mood }
 import ./performance
-import ./samples { Sample }
+import ./samples { Keys, Piece, Sample, phrase }
 import ./scene
 
 fn log_of(script: Str, seed: Int) -> Text {
@@ -137,8 +138,9 @@ test "each draft in the log is timed as the scene directs" (sample: Sample) {
       expect rows[at].frame == frame
 
       // Unless the draft is a repeat, its last keystroke is just before.
-      may_be_early =
-        started is some(first) and not rows[first..at].any(row => row.event is "send" | "receive")
+      may_be_early = started is some(first)
+        and not rows[first..at].any(row => row.event is "send" | "receive")
+        and not List.filled_by(at - first, n => first + n).any(n => is_pause(rows[n], rows[n + 1]))
       if at > 0 and is_keystroke(rows[at - 1]) and not may_be_early {
         expect rows[at - 1].frame == frame - 1
       }
@@ -149,6 +151,62 @@ test "each draft in the log is timed as the scene directs" (sample: Sample) {
 }
 
 fn is_keystroke(row: Row) -> Bool { row.event is "key" | "space" | "backspace" | "cursor" }
+
+// The rule in NOTES.md for a pause between words or between drafts.
+fn is_pause(row: Row, next: Row) -> Bool {
+  ends_word = row.event == "space" or (row.event == "key" and ".,?!…".contains(row.text))
+  row.event == "draft"
+    or (ends_word and row.reason is "script" | "repair" and next.event is "key" | "space")
+}
+
+fn gaps_of(rows: [Row]) -> List<Int> {
+  List.filled_by(rows.size - 1, at => rows[at + 1].frame - rows[at].frame)
+}
+
+// With a message in place of the start, the same strokes are made, and spaced as they always were.
+test "after a start, only the gaps that get the leftover are longer than without it" (
+  drafts: [List<Piece>; 2],
+  suffix: u8,
+  mood: Mood,
+  layout: Keys,
+  hold: u8,
+  seed: Int,
+) {
+  last = "{phrase(drafts[0])}{["?", ", oops", " … apple pope", "'s."][suffix % 4]}"
+  regretted = if hold % 2 == 0 { "" } else { "draft: {phrase(drafts[1])}!\nhold for {hold}\n" }
+  is_cued_draft = each(true, false)
+  ending = if is_cued_draft { "draft 900000: {last}" } else { "draft: {last}\nsend 900000" }
+  setup = "layout: {layout.setting}\nmood: {mood.name}\nwords: {samples.words.join(" ")}"
+  body = "{regretted}{ending}"
+  rows = replay(log_of("{setup}\nstart 50\n{body}", seed))
+  plain = replay(log_of("{setup}\nreceive 50: ?\n{body}", seed))[1..]
+  expect rows.map(row => row.field) == plain.map(row => row.field) and rows[0].frame == 50
+
+  (gaps, usual) = (gaps_of(rows), gaps_of(plain))
+  pauses = List.filled_by(gaps.size, at => is_cued_draft and is_pause(rows[at], rows[at + 1]))
+  for at, gap in gaps {
+    gets_leftover = if pauses.has(true) { pauses[at] } else { at == gaps.size - 1 }
+    expect if gets_leftover { gap > usual[at] } else { gap == usual[at] }
+  }
+}
+
+test "a word is never left half typed to fill the time before a cued draft" (seed: Int) {
+  // On this layout, a slip can land on a comma or a full stop.
+  script = "layout: dvorak\nmood: tipsy\nstart 50\ndraft 900000: {"people oppose ".repeat(6)}"
+  rows = replay(log_of(script, seed))
+  for at, gap in gaps_of(rows) {
+    if gap > 100 {
+      expect rows[at].field.join("").replace("people oppose ", "") is "" | "people "
+    }
+  }
+
+  expect gaps_of(rows).last() == 1
+}
+
+test "a cued draft of one word stands finished early, after a start" (seed: Int) {
+  rows = replay(log_of("start 50\ndraft 5000: Sorry", seed))
+  expect rows[0].frame == 50 and rows[rows.size - 2].frame < 500 and rows.last()?.frame == 5000
+}
 
 // The row of a character's key, and how many keys its middle is from the middle of that row.
 fn place_of(rows: Str, character: Str) -> (Int, F64) {

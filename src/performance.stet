@@ -203,7 +203,7 @@ fn perform_passage(
 
     gaps = rhythm.gaps(recording.strokes, opening, drafts, mood, scene.rate, edit rng)
     if manner.makes_mistakes() and brisk_frames(gaps) > passage.frame - previous { continue }
-    shares = rhythm.shares(recording.strokes, opening)
+    shares = rhythm.shares(recording.strokes, gaps, opening, cue)
     if schedule.fit(gaps, shares, previous, passage.frame) is some(frames) {
       autocorrect = attempt.autocorrect
       return Take { recording, frames, manner }

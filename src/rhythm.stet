@@ -3,7 +3,7 @@ import random { Rng }
 import ./frames { Rate }
 import ./mood { Mood }
 import ./recording { Stroke }
-import ./scene { Draft, Opening }
+import ./scene { Cue, Draft, Opening }
 import ./schedule { Gap }
 
 // What goes on before a stroke. `rush` is a percentage of the mood's `rush_ms`, and `stretch` is
@@ -139,9 +139,26 @@ pub fn gaps(
 }
 
 // Each gap's share of the time that's left over when the pauses have grown as far as they go.
-pub fn shares(strokes: [Stroke], opening: Opening) -> List<Int> {
+// It passes before the first stroke or, after a start, before the cue. But a cued draft shouldn't
+// stand finished early, so on the way from a start to one, it goes to the pauses if there are any.
+pub fn shares(strokes: [Stroke], gaps: [Gap], opening: Opening, cue: Cue) -> List<Int> {
+  if opening.is_started and cue is :draft {
+    pauses = List.filled_by(strokes.size, at => {
+      if at > 0 and is_pause(strokes[at - 1], strokes[at]) { gaps[at].most } else { 0 }
+    })
+
+    if pauses.sum() > 0 { return pauses }
+  }
+
   waiting = if opening.is_started { strokes.size - 1 } else { 0 }
   List.filled_by(strokes.size, at => if at == waiting { 1 } else { 0 })
+}
+
+// Whether the typist is between words or between drafts. A slip onto a mark doesn't end a word, and
+// nobody lingers over a mistake.
+fn is_pause(previous: Stroke, stroke: Stroke) -> Bool {
+  previous.reason is :script | :repair
+    and beat_between(previous, stroke) is :new_word | :new_phrase | :regret
 }
 
 // How long a passage's strokes take at top speed.

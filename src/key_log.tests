@@ -208,6 +208,44 @@ test "a cued draft of one word stands finished early, after a start" (seed: Int)
   expect rows[0].frame == 50 and rows[rows.size - 2].frame < 500 and rows.last()?.frame == 5000
 }
 
+// Splits a cue or a hold around its number.
+fn split_number(line: Str) -> (Text, Int, Text)? {
+  (head, rest) = line.cut(':')
+  (name, digits) = head.cut_last(' ')
+  ("{name}", try (try digits).to_int(), rest.map(text => ":{text}") else "")
+}
+
+fn log_before(log: Str, frame: Int) -> List<Str> {
+  log.lines()[1..].filter(row => (row.cut(',').0.to_int() else panic("no frame")) < frame)
+}
+
+// Making each number larger is enough, since making one smaller compares the same two scenes.
+test "changing a cue's frame or a hold changes no row before the cue above it" (
+  sample: Sample,
+  more: u8,
+) {
+  set_time_limit(120s)
+  script = sample.stage().script
+  (lines, log) = (script.lines(), log_of(script, sample.seed))
+  var above = 0
+  for at, line in lines {
+    (name, number, rest) = split_number(line) else continue
+
+    // The cues below are spread out, so that the change leaves time for them.
+    var changed = "{lines[..at].join("\n")}\n{name} {number + 1 + Int(more) * more}{rest}\n"
+    for below, later in lines[at + 1..] {
+      changed += if split_number(later) is some((cue, frame, text)) and cue != "hold for" {
+        "{cue} {frame + (below + 1) * 1_000_000}{text}\n"
+      } else {
+        "{later}\n"
+      }
+    }
+
+    expect log_before(log_of(changed, sample.seed), above) == log_before(log, above)
+    if name != "hold for" { above = number }
+  }
+}
+
 // The row of a character's key, and how many keys its middle is from the middle of that row.
 fn place_of(rows: Str, character: Str) -> (Int, F64) {
   for row, keys in rows.words().map(characters) {

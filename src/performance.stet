@@ -5,7 +5,7 @@ import ./field { Field }
 import ./frames { Rate }
 import ./keyboard { Layout }
 import ./mood { Mood }
-import ./recording { Recording }
+import ./recording { Recording, is_edit }
 import ./rhythm { hold_before, rushed_frames, rushed_gap }
 import ./scene { Cue, Draft, Opening, Passage, Scene }
 import ./schedule { Gap }
@@ -19,13 +19,17 @@ pub data Take { recording: Recording, frames: List<Int>, manner: Manner }
 pub data TooLate { passage: Passage, earliest: Int, done: ProofOnly<List<Take>> }
 
 // Each stroke has a frame of its own after `previous`, and the last is the cue, on its frame. But
-// if the cue at `previous` is a start, the first stroke is on that very frame.
+// if the cue at `previous` is a start, the first draft's first edit is on that very frame.
 spec fn is_on_time(played: Take, passage: Passage, opening: Opening, previous: Int) -> Bool {
   frames = played.frames
   frames.size == played.recording.strokes.size
     and played.recording.strokes.last()?.action == passage.cue.action()
     and frames.last() == passage.frame
-    and (if opening.is_started { frames[0] == previous } else { frames[0] > previous })
+    and (if opening is :started {
+      frames[0] == previous and is_edit(played.recording.strokes[0].action)
+    } else {
+      frames[0] > previous
+    })
     and every at in 1..frames.size { frames[at - 1] < frames[at] }
 }
 
@@ -85,12 +89,9 @@ spec fn frame_before(scene: Scene, at: Int) -> Int {
 spec fn opening_of(scene: Scene, at: Int) -> Opening {
   require 0 <= at <= scene.passages.size
 
-  if at == 0 { return Opening {} }
-  above = scene.passages[at - 1]
-  Opening {
-    hold: if above.cue is :draft { above.drafts.last()?.hold else 0 } else { 0 },
-    is_started: above.cue is :start,
-  }
+  above = scene.passages.get(at - 1) else return :after(0)
+  if above.cue is :start { return :started }
+  :after(if above.cue is :draft { above.drafts.last()?.hold else 0 } else { 0 })
 }
 
 // The takes are those of the scene's first passages.
@@ -131,7 +132,7 @@ pub fn perform(scene: Scene, seed: Int) -> List<Take> {
         )
   }
 
-  var takes = List<Take>(), opening = Opening {}, start = Field {}, previous = -1
+  var takes = List<Take>(), opening = Opening.after(0), start = Field {}, previous = -1
   var autocorrect = Autocorrect(scene.words)
   for at, passage in scene.passages {
     // The takes so far are a performance of the passages so far.
@@ -174,6 +175,8 @@ fn perform_passage(
   edit autocorrect: Autocorrect,
   edit rng: Rng,
 ) -> Take {
+  require opening is not :started
+    or (passage.drafts.size > 0 and passage.drafts[0].glyphs != start.glyphs())
   spec needed = frames_needed(
     scene.layout, scene.rate, opening, start, passage.drafts, passage.cue, passage.mood,
   )
@@ -201,6 +204,7 @@ fn perform_passage(
       rehearse(manner, scene.layout, start, drafts, cue)
     }
 
+    proof recording.begins_with_edit()
     gaps = rhythm.gaps(recording.strokes, opening, drafts, mood, scene.rate, edit rng)
     if manner.makes_mistakes() and brisk_frames(gaps) > passage.frame - previous { continue }
     shares = rhythm.shares(recording.strokes, gaps, opening, cue)

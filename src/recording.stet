@@ -49,6 +49,28 @@ pub spec fn replay(start: Field, strokes: [Stroke]) -> Replay {
 
 spec fn is_cue(action: Action) -> Bool { action is :send | :receive(_) | :end | :start }
 
+pub spec fn is_edit(action: Action) -> Bool {
+  action is :key(_) | :backspace | :cursor(_) | :autocorrect(_, _)
+}
+
+// What a replay shows if its first stroke isn't an edit.
+proof fn replay_of_first(start: Field, strokes: [Stroke]) {
+  require strokes.size > 0, not replay(start, strokes).is_stuck
+  decreases strokes.size
+
+  spec seen = replay(start, strokes)
+  claim if strokes[0].action is :hold {
+    seen.drafts.size > 0 and seen.drafts[0] == start.before + start.after
+  }
+
+  claim if is_cue(strokes[0].action) {
+    seen.cues.size
+      >= if strokes.size > 1 and is_cue(strokes[strokes.size - 1].action) { 2 } else { 1 }
+  }
+
+  if strokes.size > 1 { replay_of_first(start, strokes[..strokes.size - 1]) }
+}
+
 pub type Recording {
   pub readonly start: Field,
   pub readonly strokes: List<Stroke> = [],
@@ -63,6 +85,19 @@ pub spec fn Recording.drafts(self) -> [List<Glyph>] { replay(@start, @strokes).d
 pub spec fn Recording.sent(self) -> [List<Glyph>] { replay(@start, @strokes).sent }
 
 pub spec fn Recording.cues(self) -> [Action] { replay(@start, @strokes).cues }
+
+// If the first draft differs from the field, and no cue comes before the end, it begins with an
+// edit.
+pub proof fn Recording.begins_with_edit(self) {
+  claim if @drafts().size > 0
+      and @drafts()[0] != @start.before + @start.after
+      and (@cues().size == 0
+        or (@cues().size == 1 and is_cue(@strokes[@strokes.size - 1].action))) {
+    @strokes.size > 1 and is_edit(@strokes[0].action)
+  }
+
+  if @strokes.size > 0 { replay_of_first(@start, @strokes) }
+}
 
 // No draft was held and no cue came between `earlier` and now.
 pub spec fn Recording.only_edited_since(self, earlier: Recording) -> Bool {

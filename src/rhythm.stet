@@ -64,7 +64,7 @@ pub spec fn rushed_gap(
 ) -> Int {
   require 0 <= at < strokes.size
 
-  if at == 0 and opening.is_started { return 0 }
+  if at == 0 and opening is :started { return 0 }
   mood = drafts.get(strokes[..at].count(stroke => stroke.action is :hold))?.mood else cue_mood
   max(
     rate.frames_in(mood.rush_ms * beat_between(strokes.get(at - 1), strokes[at]).rush / 100),
@@ -76,7 +76,7 @@ pub spec fn rushed_gap(
 pub spec fn hold_before(strokes: [Stroke], at: Int, opening: Opening, drafts: [Draft]) -> Int {
   require 0 <= at < strokes.size
 
-  if at == 0 { return opening.hold }
+  if at == 0 { return opening.hold() }
   if strokes[at - 1].action is not :hold { return 0 }
   drafts.get(strokes[..at - 1].count(stroke => stroke.action is :hold))?.hold else 0
 }
@@ -101,6 +101,7 @@ pub fn gaps(
   edit rng: Rng,
 ) -> List<Gap> {
   claim result.size == strokes.size
+  claim if opening is :started and strokes.size > 0 { result[0].most == 0 }
 
   // Luck has no part in the top speed.
   claim result.sum(gap => gap.least) == rushed_frames(strokes, opening, drafts, cue_mood, rate)
@@ -108,9 +109,11 @@ pub fn gaps(
     result[at].least == rushed_gap(strokes, at, opening, drafts, cue_mood, rate)
   }
 
-  var found = List<Gap>(), drafts_done = 0, hold = opening.hold
+  var found = List<Gap>(), drafts_done = 0, hold = opening.hold()
   for at, stroke in strokes {
     invariant found.size == at and drafts_done == strokes[..at].count(done => done.action is :hold)
+    invariant if at < strokes.size { hold == hold_before(strokes, at, opening, drafts) }
+    invariant if opening is :started and at > 0 { found[0].most == 0 }
     invariant every i in 0..at {
       found[i].least == rushed_gap(strokes, i, opening, drafts, cue_mood, rate)
     }
@@ -121,7 +124,7 @@ pub fn gaps(
     least = rate.frames_in(mood.rush_ms * beat.rush / 100)
     usual = max(rate.frames_in(usual_ms(beat, mood) * percent / 100), least)
     found.push(
-      if at == 0 and opening.is_started {
+      if at == 0 and opening is :started {
         Gap { least: 0, usual: 0, most: 0 }
       } else {
         Gap { least, usual, most: usual * beat.stretch }.lasting(hold)
@@ -142,7 +145,9 @@ pub fn gaps(
 // It passes before the first stroke or, after a start, before the cue. But a cued draft shouldn't
 // stand finished early, so on the way from a start to one, it goes to the pauses if there are any.
 pub fn shares(strokes: [Stroke], gaps: [Gap], opening: Opening, cue: Cue) -> List<Int> {
-  if opening.is_started and cue is :draft {
+  claim if opening is :started and strokes.size > 1 { result[0] == 0 }
+
+  if opening is :started and cue is :draft {
     pauses = List.filled_by(strokes.size, at => {
       if at > 0 and is_pause(strokes[at - 1], strokes[at]) { gaps[at].most } else { 0 }
     })
@@ -150,7 +155,7 @@ pub fn shares(strokes: [Stroke], gaps: [Gap], opening: Opening, cue: Cue) -> Lis
     if pauses.sum() > 0 { return pauses }
   }
 
-  waiting = if opening.is_started { strokes.size - 1 } else { 0 }
+  waiting = if opening is :started { strokes.size - 1 } else { 0 }
   List.filled_by(strokes.size, at => if at == waiting { 1 } else { 0 })
 }
 

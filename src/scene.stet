@@ -34,15 +34,21 @@ pub fn Cue.action(self) -> Action {
 // mood is that of the draft that it begins.
 pub data Passage { drafts: List<Draft>, cue: Cue, frame: Frame, mood: Mood, line: Int }
 
-// What a passage takes over from the one above it. `hold` is that of a cued draft, and after a
-// start, the first stroke is on the start's own frame.
-pub data Opening { hold: Frame = 0, is_started: Bool = false }
+// What a passage takes over from the one above it.
+pub type Opening =
+  | after(hold: Frame)  // that of a cued draft, or 0
+  | started             // the first stroke is on the start's own frame
 
 pub fn Passage.next_opening(self) -> Opening {
-  Opening {
-    hold: if @cue is :draft { @drafts[@drafts.size - 1].hold } else { 0 },
-    is_started: @cue is :start,
+  match @cue {
+    :start => :started
+    :draft => :after(@drafts[@drafts.size - 1].hold)
+    :send | :receive(_) | :end => :after(0)
   }
+}
+
+pub fn Opening.hold(self) -> Frame {
+  if self is :after(hold) { hold } else { 0 }
 }
 
 pub data Scene {

@@ -40,8 +40,9 @@ None.
   over passes before the typist begins, or after a `start`, just before the next cue.
 - From a `start` to a cued draft, what's left over is shared among the pauses between words and between
   drafts, in proportion to their lengths. If there are none, the draft stands finished early.
-- A pause between words is one between two typed keys, of which the first is a space or one of `. , ? ! …`,
-  with no mistake in the field. So Chinese and Japanese usually have none.
+- A pause between words comes between two typed keys, with no mistake in the field. It follows a space,
+  or one of `. , ? ! …` if a space or a letter is next. So `1,000`, `What?!` and most Chinese or Japanese
+  have none, and nor has a revision that only erases, or types one word.
 - An empty field can't be sent. A draft that's written twice in a row makes a longer pause.
 - `contact`, `clock`, `fps` and `layout` can each be set once, and hold for the whole scene wherever
   they stand. So does `words`, but its lines add up.

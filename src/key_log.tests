@@ -154,9 +154,11 @@ fn is_keystroke(row: Row) -> Bool { row.event is "key" | "space" | "backspace" |
 
 // The rule in NOTES.md for a pause between words or between drafts.
 fn is_pause(row: Row, next: Row) -> Bool {
-  ends_word = row.event == "space" or (row.event == "key" and ".,?!…".contains(row.text))
-  row.event == "draft"
-    or (ends_word and row.reason is "script" | "repair" and next.event is "key" | "space")
+  if row.event == "draft" { return true }
+  if row.reason is "slip" | "autocorrect" or next.event is not "key" | "space" { return false }
+  is_mark = row.event == "key" and ".,?!…".contains(row.text)
+  row.event == "space"
+    or (is_mark and (next.event == "space" or next.text.chars.any(char => unicode.is_letter(char))))
 }
 
 fn gaps_of(rows: [Row]) -> List<Int> {
@@ -172,7 +174,7 @@ test "after a start, only the gaps that get the leftover are longer than without
   hold: u8,
   seed: Int,
 ) {
-  last = "{phrase(drafts[0])}{["?", ", oops", " … apple pope", "'s."][suffix % 4]}"
+  last = "{phrase(drafts[0])}{["?!", ", oops", "…apple pope", "'s 1.5"][suffix % 4]}"
   regretted = if hold % 2 == 0 { "" } else { "draft: {phrase(drafts[1])}!\nhold for {hold}\n" }
   is_cued_draft = each(true, false)
   ending = if is_cued_draft { "draft 900000: {last}" } else { "draft: {last}\nsend 900000" }
@@ -204,7 +206,9 @@ test "a word is never left half typed to fill the time before a cued draft" (see
 }
 
 test "a cued draft of one word stands finished early, after a start" (seed: Int) {
-  rows = replay(log_of("start 50\ndraft 5000: Sorry", seed))
+  rows = replay(
+    log_of("start 50\ndraft 5000: {each("Sorry", "don't", "1,000", "What?!", "Well...")}", seed)
+  )
   expect rows[0].frame == 50 and rows[rows.size - 2].frame < 500 and rows.last()?.frame == 5000
 }
 

@@ -1,5 +1,6 @@
 // How long the typist takes over each stroke.
 import random { Rng }
+import unicode
 import ./frames { Rate }
 import ./mood { Mood }
 import ./recording { Stroke }
@@ -160,10 +161,13 @@ pub fn shares(strokes: [Stroke], gaps: [Gap], opening: Opening, cue: Cue) -> Lis
 }
 
 // Whether the typist is between words or between drafts. A slip onto a mark doesn't end a word, and
-// nobody lingers over a mistake.
+// nor do the marks inside "1,000" or "what?!".
 fn is_pause(previous: Stroke, stroke: Stroke) -> Bool {
-  previous.reason is :script | :repair
-    and beat_between(previous, stroke) is :new_word | :new_phrase | :regret
+  previous.reason is :script | :repair and match (beat_between(previous, stroke), stroke.action) {
+    (:new_word | :regret, _) => true
+    (:new_phrase, :key(next)) => next.chars.any(char => char == ' ' or unicode.is_letter(char))
+    else => false
+  }
 }
 
 // How long a passage's strokes take at top speed.

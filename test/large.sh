@@ -1,5 +1,6 @@
 #!/bin/sh
-# Runs scenes far larger than a film needs: 200 messages, and a draft of 4,000 characters.
+# Runs scenes far larger than a film needs: 200 messages, a draft of 4,000 characters, and the
+# longest waits.
 set -eu
 
 awk 'BEGIN {
@@ -17,3 +18,9 @@ middle=$(awk 'BEGIN { for (n = 0; n < 400; n++) printf " and so on" }')
 printf 'draft: First%s\ndraft: Once%s again\nsend 999999999\n' "$middle" "$middle" > long
 "$PROGRAM" long --svg long.svg --log long.csv
 test "$(tail -n 1 long.csv)" = "999999999,41666666.625,send,Once$middle again,,script"
+
+printf 'start 9\ndraft: First\nhold for 999000000\ndraft 999999999: Once%s\nhold for 999999999\n' \
+  "$middle" > directed
+"$PROGRAM" directed --svg directed.svg --log directed.csv
+test "$(sed -n 2p directed.csv | cut -d , -f 1)" = 9
+test "$(tail -n 2 directed.csv | cut -d , -f 1 | tr '\n' ' ')" = "999999998 999999999 "

@@ -17,12 +17,16 @@ Open the SVG in a browser. It plays once, from frame 0. For another take, add `-
 
     receive 0: Where were you?
     mood: angry
+    start 48
     draft: You know how late I work
+    hold for 72
     draft:
     mood: nervous
-    draft: I'm sorry you waited all night
+    draft 480: I'm sorry you waited all night
+    hold for 72
     draft: I'm sorry I made you wait all night
-    send 720
+    hold for 72
+    send 840
 
 | Line | Meaning |
 |-|-|
@@ -39,6 +43,10 @@ Open the SVG in a browser. It plays once, from frame 0. For another take, add `-
 | `fps: 24` | The frame rate, which may be a decimal such as 23.976. |
 | `contact: NAME`, `clock: 23:41` | What's at the top of the screen. |
 
+The lines with a FRAME are the cues, and each has to be later than the one before. Only comments and
+settings may stand between a `start` or a `hold for` and its draft. Changing a cue's frame or a hold
+changes no row of the log before the cue above it.
+
 When a cue is tight, the typist hurries, and then leaves out mistakes, which the command tells you.
 If that isn't enough, it saves nothing, names the earliest frame that would do, and exits with 1.
 It exits with 2 for a mistake in the scene or the options, and with 3 if it can't save.
@@ -46,7 +54,14 @@ It exits with 2 for a mistake in the scene or the options, and with 3 if it can'
 At top speed a key takes 85 ms when `calm`, 80 when `nervous`, 125 when `sad` or `tipsy`, and 50 when
 `angry`. Starting on a draft takes three times that, and sending, or switching between typing,
 erasing and moving, twice. A held backspace or a sliding cursor takes half. Each is rounded to whole
-frames, at least one, and finishing a draft takes one frame.
+frames, at least one, and finishing a draft takes one frame. Starting on a draft takes its time before
+a `start` too, in that draft's mood. A hold runs alongside the pause after its draft, and the longer
+counts. Hurrying never shortens it, so holds count toward the earliest frame.
+
+With time to spare, the pauses grow, and what's left over passes before the typist begins. After a
+`start` it passes just before the next cue, with the last draft in the field. If that cue is a cued draft,
+the leftover is instead shared among the pauses between words and between drafts, so that its last
+keystroke is on the frame before its row. Only if there are none does it stand finished early.
 
 ## The log
 
@@ -61,7 +76,7 @@ start with an empty field. Numbers count characters as a person sees them, so an
 | `autocorrect` | The `number` characters before the cursor become `text`. |
 | `draft` | No key is pressed. The field now holds a scripted draft, which `text` repeats. |
 | `send` | The field's text, which `text` repeats, goes out. The field is emptied. |
-| `receive`, `end` | The scene's other cues. |
+| `receive`, `end` | The scene's other cues. A `start` has no row of its own. |
 
 The `reason` is `script`, or `slip` or `autocorrect` from a mistake until it's noticed, or `repair`.
 
@@ -75,6 +90,8 @@ The proofs start from the scene as it was read, hold for any seed, and cover the
 - Each message that's sent is exactly the last draft before its cue, so no slip goes out. Nothing is
   sent or received that wasn't cued.
 - Each cue falls on its frame, and each keystroke has a frame of its own, at no more than top speed.
+  A cued draft is finished on its frame, and a `start`'s frame has the next draft's first edit.
+- Nothing happens for as long as a draft is held, so it stays in the field, exact and untouched.
 - A cue is refused if it's before the earliest frame, which the refusal names, and is made otherwise.
   That's when the quickest of three faultless ways gets there from the cue before: the mood's own,
   moving the cursor to each change, or retyping all that's between the changes. All three revise by
@@ -83,7 +100,9 @@ The proofs start from the scene as it was read, hold for any seed, and cover the
 Only tested: reading the scene, writing the keystrokes as CSV, and that nothing crashes. Generated
 scenes are replayed from their logs. The proofs take the top speeds and the three ways from the program,
 so it's only tested that the speeds are those above, and that a cue isn't refused if there's time to
-backspace to the first change and retype, or to delete the draft and type the next afresh.
+backspace to the first change and retype, or to delete the draft and type the next afresh. Also only
+tested: that the edit on a `start`'s frame is a keystroke and never an autocorrection, where spare time
+goes, and that changing a cue or a hold leaves the log alone before the cue above it.
 
 **Mistakes.** It's proved that when a slip is invented, its first character is another one, from a key
 that shares an edge with the one that was meant. It's also proved that when autocorrect is asked about

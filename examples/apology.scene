@@ -7,20 +7,30 @@ words: worry, prod, kissed
 receive 0: I kept a seat for you.
 receive 36: Front row. It had your name on it and everything.
 
+# Alex's thumbs come down on frame 96, and the angry draft stays up for three seconds.
 mood: angry
+start 96
 draft: You know what my work is like
+hold for 72
 draft:
 mood: nervous
 draft: I'm sorry you feel that I missed your big night
+hold for 84
 draft: I'm sorry that I missed your big night
-receive 660: Are you even going to answer?
+hold for 72
+receive 900: Are you even going to answer?
 mood: sad
 draft: I'm so sorry that I missed your big night. I was scared.
-send 1000
+hold for 96
+send 1290
 
+# This one is finished on the cut to Alex's face.
 mood: nervous
-draft: I love you
+start 1330
+draft 1400: I love you
+hold for 72
 draft: I'm proud of you
-send 1330
+hold for 60
+send 1680
 
-receive 1420: There's a matinee on Sunday 🎭
+receive 1770: There's a matinee on Sunday 🎭

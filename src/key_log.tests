@@ -483,3 +483,15 @@ test "a word is swapped whole and alone, whatever marks are around it" (
   swaps = replay(log_of(script, seed)).filter(row => row.event == "autocorrect")
   expect swaps.map(row => (row.removed.join(""), row.text)) == [("{pair.typed}", "{pair.listed}")]
 }
+
+const example: Str = embed "../examples/apology.scene"
+
+test "every draft in the example stays up long enough to be read" (seed: Int) {
+  rows = replay(log_of(example, seed))
+  for at, row in rows {
+    // That's a second, and a frame for each character.
+    if row.event == "draft" and not row.field.is_empty() {
+      expect rows[at + 1].frame - row.frame >= 24 + row.field.size
+    }
+  }
+}

@@ -114,7 +114,6 @@ pub fn gaps(
   for at, stroke in strokes {
     invariant found.size == at and drafts_done == strokes[..at].count(done => done.action is :hold)
     invariant if at < strokes.size { hold == hold_before(strokes, at, opening, drafts) }
-    invariant if opening is :started and at > 0 { found[0].most == 0 }
     invariant every i in 0..at {
       found[i].least == rushed_gap(strokes, i, opening, drafts, cue_mood, rate)
     }

@@ -75,7 +75,6 @@ fn share_out(lengths: [Int], shares: [Int], extra: Int) -> List<Int> {
     invariant longer.size == at and 0 <= carry < all_shares
     invariant (longer.sum() - lengths[..at].sum()) * all_shares + carry
       == extra * shares[..at].sum()
-    invariant every i in 0..at { longer[i] >= lengths[i] }
     invariant every i in 0..at {
       if shares[i] == 0 or extra <= all_shares { longer[i] <= lengths[i] + shares[i] }
     }

@@ -118,7 +118,8 @@ bubble or the field, and that those fit across the screen. Autocorrect's highlig
 within its line's text, in both directions, counting any spaces that end the line. That all goes by the
 program's own table of widths, and the SVG stretches each line to its width there.
 
-Only tested: that the picture agrees with the log, and that the SVG draws what was laid out. For
+Only tested: that the picture agrees with the log, that a highlight is worked out from the same line
+and direction as the text that's drawn over it, and that the SVG draws what was laid out. For
 generated scenes, the lines, caret, pressed key and messages of every frame are compared with the log
 before they're drawn. Chromium, if it's installed, then measures the example and the scenes in
 test/scenes, at every frame or, in a long scene, around each stroke. It reads the field, the caret's

@@ -1,7 +1,9 @@
 # Notes
 
 ## Open questions about the spec
-None.
+- Should the dots be able to begin before the cue above their `receive`, so as to run on through a `send`,
+  a `start` or a cued draft? Their row would then move whenever that `receive` is cued anew, against rule 9.
+  So for now they begin no earlier than that cue's frame, and the note says how many frames they got.
 
 ## Rules that must always hold
 1. Replaying the keystrokes shows every draft that I wrote, exactly and in order.
@@ -16,6 +18,8 @@ None.
 8. A held draft stays in the field, exact and untouched, for at least as long as I asked.
 9. Changing a cue's frame or a hold changes no row of the log before the cue above it, so the sound
    that's been laid there still fits.
+10. The dots are on screen from their row's frame until their message arrives, and at no other time.
+11. Adding dots to a scene changes none of the log's other rows.
 
 ## Other rules that a user would notice
 - Spaces at either end of a draft or a message are dropped. Tabs, line breaks, other control
@@ -35,6 +39,10 @@ None.
   draft. Only comments, blank lines and settings may stand between.
 - A hold runs alongside the pause after its draft, and the longer counts. Hurrying never shortens it, and
   even a `receive` or an `end` has to wait for it.
+- The dots begin no earlier than frame 0, or than the frame of the cue above their `receive`, whatever kind
+  of cue that is. They may share that frame, so only the dots before a `receive 0` get no frame at all.
+- A `dots for` isn't a setting, so it can't stand between a `start` or a `hold for` and its draft, or
+  after another `dots for`.
 - A scene may finish with a cued draft, held or not, which then stays on screen.
 - With time to spare the pauses grow, up to a point, and keys within a word are never slowed. What's left
   over passes before the typist begins, or after a `start`, just before the next cue.

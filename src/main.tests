@@ -140,6 +140,18 @@ test "holds count toward the earliest frame of a send or a start" with scenarios
   })
 }
 
+test "dots with no message or no length are a mistake in the scene" with scenarios {
+  with_tool(() => {
+    write_file("in", "draft: Hi\ndots for 24\nsend 100\nreceive 200: Oh\n")
+    expect run_command("in --svg a.svg --log a.csv")
+      == failure(2, "line 2: the dots have to be followed by a receive")
+
+    write_file("in", "receive 0: Hello\ndots for 0\nreceive 100: Well?\n")
+    expect run_command("in --svg a.svg --log a.csv")
+      == failure(2, "line 2: the dots last a whole number of frames from 1 to 999999999")
+  })
+}
+
 test "a start with nothing to type is a mistake in the scene" with scenarios {
   with_tool(() => {
     write_file("in", "draft: Hi\nreceive 100: Well?\nstart 150\ndraft: Hi\nsend 300\n")

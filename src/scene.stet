@@ -30,9 +30,16 @@ pub fn Cue.action(self) -> Action {
   }
 }
 
+// How long a hold or the dots last, in frames.
+pub type Wait = Int where 1 <= it <= 999_999_999
+
+// The other person is to be seen typing for so many frames before their message.
+pub data Dots { frames: Wait, line: Int }
+
 // Some drafts, and the cue that they lead up to. `mood` and `line` are the cue's, and a start's
 // mood is that of the draft that it begins.
-pub data Passage { drafts: List<Draft>, cue: Cue, frame: Frame, mood: Mood, line: Int }
+pub data Passage { drafts: List<Draft>, cue: Cue, frame: Frame, mood: Mood, line: Int, dots: Dots? }
+  where dots is none or cue is :receive(_)
 
 // What a passage takes over from the one above it.
 pub type Opening =
@@ -62,8 +69,6 @@ pub data Scene {
 
 pub data ScriptError { line: Int, message: Text }
 
-type Hold = Int where 1 <= it <= 999_999_999
-
 type Parser {
   scene: Scene,
   line: Int = 0,
@@ -71,7 +76,8 @@ type Parser {
   settings_seen: Set<Text> = Set(),
   drafts: List<Draft> = [],  // those since the last cue
   last_draft_line: Int = 0,
-  text: Text = "",  // what will be in the field
+  dots: Dots? = none,  // those whose message hasn't come yet
+  text: Text = "",     // what will be in the field
 }
 
 pub fn parse(text: Str) -> Scene {
@@ -113,6 +119,8 @@ fn Parser.read_line(edit self, line: Str) {
     (["draft", ..], _) => fail @error("a draft is written as `draft: text` or `draft 240: text`")
     (["hold", "for", frames], none) => @add_hold(frames)
     (["hold", ..], _) => fail @error("a hold is written as `hold for 48`")
+    (["dots", "for", frames], none) => @add_dots(frames)
+    (["dots", ..], _) => fail @error("the dots are written as `dots for 48`")
     (["mood"], some(name)) => @set_mood(name)
     (["words"], some(words)) => @add_words(words)
     ([name], some(text)) => @set(name, text)
@@ -138,7 +146,27 @@ fn needs_draft(start: Passage) -> ScriptError {
   }
 }
 
+fn Parser.check_no_dots(self) {
+  if @dots is some(dots) {
+    fail ScriptError { line: dots.line, message: "the dots have to be followed by a receive" }
+  }
+}
+
+fn parse_wait(digits: Str) -> Wait? { Wait.of(try digits.parse_digits(10)) }
+
+fn Parser.add_dots(edit self, digits: Str) {
+  @check_no_dots()
+  if @open_start() is some(start) {
+    fail @error("the dots can't come between the start on line {start.line} and its draft")
+  }
+
+  frames = parse_wait(digits)
+    else fail @error("the dots last a whole number of frames from 1 to 999999999")
+  @dots = Dots { frames, line: @line }
+}
+
 fn Parser.add_draft(edit self, text: Str) {
+  @check_no_dots()
   (mood, is_change) = (@mood, text != @text)
   if edit @open_start() is some(start) {
     if not is_change { fail needs_draft(start) }
@@ -151,12 +179,13 @@ fn Parser.add_draft(edit self, text: Str) {
 }
 
 fn Parser.add_hold(edit self, digits: Str) {
+  @check_no_dots()
   if @open_start() is some(start) {
     fail @error("a hold can't come between the start on line {start.line} and its draft")
   }
 
-  frames = digits.parse_digits(10).map(number => Hold.of(number)) else none
-  some(hold) = frames else fail @error("a hold is a whole number of frames from 1 to 999999999")
+  hold =
+    parse_wait(digits) else fail @error("a hold is a whole number of frames from 1 to 999999999")
 
   edit draft = @latest_draft() else fail @error("a hold has to follow a draft")
   if draft.hold > 0 { fail @error("the draft above is already held") }
@@ -171,6 +200,7 @@ fn Parser.latest_draft(self) -> edit Draft? {
 }
 
 fn Parser.add_cue(edit self, take cue: Cue, digits: Str) {
+  if cue is not :receive(_) { @check_no_dots() }
   if @open_start() is some(start) { fail needs_draft(start) }
   frame = digits.parse_digits(10).map(number => Frame.of(number)) else none
   some(cued) = frame else fail @error("a frame is a whole number from 0 to 999999999")
@@ -193,6 +223,7 @@ fn Parser.add_cue(edit self, take cue: Cue, digits: Str) {
     frame: cued,
     mood: @mood,
     line: @line,
+    dots: @dots.take(),
   })
 }
 
@@ -234,6 +265,7 @@ fn layout_problem(error: keyboard.LayoutError) -> Text {
 }
 
 fn Parser.finish(take self) -> Scene {
+  @check_no_dots()
   if @open_start() is some(start) { fail needs_draft(start) }
   if not @drafts.is_empty() {
     message = "this draft needs a cue after it, such as `send 240` or `end 240`"

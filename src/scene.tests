@@ -103,6 +103,33 @@ test "a start is checked like any cue" {
   expect problem("start 9\ndraft: a").starts_with("2: this draft needs a cue")
 }
 
+test "dots belong to the receive below them, and to no other" {
+  scene = parse(
+    "dots for 1\nreceive 5: a\nreceive 9: b\ndraft: c\nhold for 5\n"
+      + "dots for 999999999\n# Wait.\n\nmood: sad\nwords: d\nfps: 25\nreceive 90: e"
+  )
+  expect scene.passages.map(passage => passage.dots)
+    == [some(Dots { frames: 1, line: 1 }), none, some(Dots { frames: 999_999_999, line: 6 })]
+}
+
+test "dots that aren't followed by a receive are refused on their own line" {
+  refusal = "2: the dots have to be followed by a receive"
+  next =
+    each("send 100", "end 100", "start 100", "draft: a", "draft 100: a", "hold for 5", "dots for 5")
+  expect problem("draft: Hi\ndots for 24\n{next}\nreceive 200: Oh") == refusal
+  expect problem("{each("draft: Hi", "receive 0: Hi", "")}\ndots for 24\n# No more.") == refusal
+  expect problem("start 9\ndots for 24\n{each("draft: a\n", "")}receive 200: Oh")
+    == "2: the dots can't come between the start on line 1 and its draft"
+}
+
+test "the dots last a number of frames" {
+  frames = each("0", "-1", "1.5", "2s", "1000000000", "9".repeat(30))
+  expect problem("receive 0: Hello\ndots for {frames}\nreceive 100: Well?")
+    == "2: the dots last a whole number of frames from 1 to 999999999"
+  expect problem("{each("dots", "dots 5", "dots: 5", "dots for", "dots for 5: a")}\nreceive 9: a")
+    == "1: the dots are written as `dots for 48`"
+}
+
 test "a mistake in the scene is reported with its line" {
   expect problem("") == "1: the scene has no drafts or cues"
   expect problem("draft: a\n# b").starts_with("1: this draft needs a cue")

@@ -3,6 +3,7 @@ import csv
 import ./field { Action, Field }
 import ./frames { Rate }
 import ./performance { Take }
+import ./recording { Reason }
 
 data Cells { event: Text, text: Text = "", number: Text = "" }
 
@@ -24,22 +25,22 @@ fn cells_for(action: Action, field: Field) -> Cells? {
   }
 }
 
+fn row(frame: Int, rate: Rate, take cells: Cells, reason: Reason) -> List<Text> {
+  ["{frame}", rate.seconds_at(frame), cells.event, cells.text, cells.number, reason.name]
+}
+
 pub fn write(takes: [Take], rate: Rate) -> Text {
   // The writer for spreadsheets would put a quote before a key such as =, and spoil a replay.
   var writer = csv.Writer.for_programs(',', :lf), field = Field {}
   writer.write_row(["frame", "seconds", "event", "text", "number", "reason"])
   for played in takes {
     for at, stroke in played.recording.strokes {
-      frame = played.frames[at]
-      if cells_for(stroke.action, field) is some(Cells { event, text, number }) {
-        writer.write_row([
-          "{frame}",
-          rate.seconds_at(frame),
-          event,
-          text,
-          number,
-          stroke.reason.name,
-        ])
+      if played.dots_before(at) is some(frame) {
+        writer.write_row(row(frame, rate, Cells { event: "dots" }, :script))
+      }
+
+      if cells_for(stroke.action, field) is some(cells) {
+        writer.write_row(row(played.frames[at], rate, cells, stroke.reason))
       }
 
       field.apply(stroke.action)

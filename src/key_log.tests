@@ -3,7 +3,7 @@ import unicode
 import ./log_reader { Row, characters, replay }
 import ./mood { Mood }
 import ./performance
-import ./samples { Keys, Piece, Sample, phrase }
+import ./samples { Keys, Piece, Sample, phrase, with_dots }
 import ./scene
 
 fn log_of(script: Str, seed: Int) -> Text {
@@ -212,12 +212,14 @@ test "a cued draft of one word stands finished early, after a start" (seed: Int)
   expect rows[0].frame == 50 and rows[rows.size - 2].frame < 500 and rows.last()?.frame == 5000
 }
 
-// Splits a cue or a hold around its number.
+// Splits a cue, a hold or the dots around its number.
 fn split_number(line: Str) -> (Text, Int, Text)? {
   (head, rest) = line.cut(':')
   (name, digits) = head.cut_last(' ')
   ("{name}", try (try digits).to_int(), rest.map(text => ":{text}") else "")
 }
+
+fn is_cue(name: Str) -> Bool { name is not "hold for" | "dots for" }
 
 fn log_before(log: Str, frame: Int) -> List<Str> {
   log.lines()[1..].filter(row => (row.cut(',').0.to_int() else panic("no frame")) < frame)
@@ -226,10 +228,11 @@ fn log_before(log: Str, frame: Int) -> List<Str> {
 // Making each number larger is enough, since making one smaller compares the same two scenes.
 test "changing a cue's frame or a hold changes no row before the cue above it" (
   sample: Sample,
+  dots: List<u8>,
   more: u8,
 ) {
   set_time_limit(120s)
-  script = sample.stage().script
+  script = with_dots(sample.stage().script, dots)
   (lines, log) = (script.lines(), log_of(script, sample.seed))
   var above = 0
   for at, line in lines {
@@ -238,7 +241,7 @@ test "changing a cue's frame or a hold changes no row before the cue above it" (
     // The cues below are spread out, so that the change leaves time for them.
     var changed = "{lines[..at].join("\n")}\n{name} {number + 1 + Int(more) * more}{rest}\n"
     for below, later in lines[at + 1..] {
-      changed += if split_number(later) is some((cue, frame, text)) and cue != "hold for" {
+      changed += if split_number(later) is some((cue, frame, text)) and is_cue(cue) {
         "{cue} {frame + (below + 1) * 1_000_000}{text}\n"
       } else {
         "{later}\n"
@@ -246,8 +249,94 @@ test "changing a cue's frame or a hold changes no row before the cue above it" (
     }
 
     expect log_before(log_of(changed, sample.seed), above) == log_before(log, above)
-    if name != "hold for" { above = number }
+    if is_cue(name) { above = number }
   }
+}
+
+test "the log of dots between two messages" {
+  script = "fps: 25\nreceive 0: Hello\ndots for 50\n# She thinks better of it.\nmood: sad\nreceive 100: Well?\n"
+  expect log_of(script, 1) == """
+    frame,seconds,event,text,number,reason
+    0,0.000,receive,Hello,,script
+    50,2.000,dots,,,script
+    100,4.000,receive,Well?,,script
+
+    """
+}
+
+test "the log of dots in the middle of a word, between its keys or on one's frame" (seed: Int) {
+  (length, middle) = each(
+    (3, "6,0.240,dots,,,script\n7,0.280,key,i,,script"),
+    (2, "7,0.280,key,i,,script\n7,0.280,dots,,,script"),
+  )
+  expect log_of("fps: 25\ndraft: Hi\ndots for {length}\nreceive 9: Well?\n", seed) == """
+    frame,seconds,event,text,number,reason
+    5,0.200,key,H,,script
+    {middle}
+    8,0.320,draft,Hi,,script
+    9,0.360,receive,Well?,,script
+
+    """
+}
+
+test "the log of dots while a draft is held, and after it's sent" (seed: Int) {
+  script = "fps: 25\ndraft: Hi\nhold for 50\ndots for 20\nreceive 58: Well?\nsend 62\ndots for 40\nreceive 150: Oh\n"
+  expect log_of(script, seed) == """
+    frame,seconds,event,text,number,reason
+    5,0.200,key,H,,script
+    7,0.280,key,i,,script
+    8,0.320,draft,Hi,,script
+    38,1.520,dots,,,script
+    58,2.320,receive,Well?,,script
+    62,2.480,send,Hi,,script
+    110,4.400,dots,,,script
+    150,6.000,receive,Oh,,script
+
+    """
+}
+
+test "dots begin no earlier than frame 0, and have no row if they get no frame" {
+  expect log_of("dots for {each(24, 25, 48, 999_999_999)}\nreceive 24: Hello\n", 1) == """
+    frame,seconds,event,text,number,reason
+    0,0.000,dots,,,script
+    24,1.000,receive,Hello,,script
+
+    """
+  expect log_of("dots for 48\nreceive 0: Hello", 1) == log_of("receive 0: Hello", 1)
+}
+
+test "dots begin no earlier than the cue above, and come after the row on its frame" {
+  (above, event) = each(
+    ("receive 100: ?", "receive"),
+    ("draft: a\nsend 100", "send"),
+    ("draft 100: a\nhold for 5", "draft"),
+    ("start 100\ndraft: 1", "key"),
+  )
+  rows = replay(log_of("{above}\ndots for {each(20, 21, 500)}\nreceive 120: Oh", 1))
+  expect rows.filter(row => row.frame == 100).map(row => row.event) == [event, "dots"]
+  expect rows.count(row => row.event == "dots") == 1
+}
+
+test "adding dots adds a row for each, where README.md says, and changes no other" (
+  sample: Sample,
+  dots: List<u8>,
+) {
+  plain = sample.stage().script
+  script = with_dots(plain, dots)
+  log = log_of(script, sample.seed)
+  expect log.lines().filter(row => not row.contains(",dots,")) == log_of(plain, sample.seed).lines()
+
+  var expected = List<Int>(), above = 0, length = 0
+  for line in script.lines() {
+    (name, number, _) = split_number(line) else continue
+    if name == "dots for" { length = number }
+    if not is_cue(name) { continue }
+    if length > 0 and number > 0 { expected.push(max(number - length, above)) }
+    above = number
+    length = 0
+  }
+
+  expect replay(log).filter(row => row.event == "dots").map(row => row.frame) == expected
 }
 
 // The row of a character's key, and how many keys its middle is from the middle of that row.

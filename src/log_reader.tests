@@ -23,7 +23,13 @@ pub fn replay(log: Str) -> List<Row> {
   var rows = List<Row>(), field = List<Text>(), cursor = 0
   for cells in csv.rows(log, ',')[1..] {
     [frame, seconds, event, text, number, reason] = cells else panic("expected six cells")
-    expect number_in(frame) > (rows.last()?.frame else -1)
+    previous = rows.last()?.frame else -1
+    if event == "dots" {
+      expect number_in(frame) >= max(previous, 0) and (text, number, reason) == ("", "", "script")
+    } else {
+      expect number_in(frame) > previous
+    }
+
     if event is "draft" | "send" { expect text == field.join("") }
     if event == "key" { expect characters(text).size == 1 }
 
@@ -34,7 +40,7 @@ pub fn replay(log: Str) -> List<Row> {
       "autocorrect" => (cursor - number_in(number), cursor, text)
       "cursor" => (number_in(number), number_in(number), "")
       "send" => (0, field.size, "")
-      "draft" | "receive" | "end" => (cursor, cursor, "")
+      "draft" | "receive" | "dots" | "end" => (cursor, cursor, "")
       else => panic("unknown event {event}")
     }
 

@@ -140,6 +140,16 @@ test "holds count toward the earliest frame of a send or a start" with scenarios
   })
 }
 
+test "dots make no cue later" with scenarios {
+  with_tool(() => {
+    write_file("in", "fps: 25\ndraft: Hi\ndots for 3\nreceive 8: Well?\n")
+    expect run_command("in --svg a.svg --log a.csv") == failure(
+      1,
+      "line 4: the typist can't get there in time for frame 8. The earliest is frame 9",
+    )
+  })
+}
+
 test "dots with no message or no length are a mistake in the scene" with scenarios {
   with_tool(() => {
     write_file("in", "draft: Hi\ndots for 24\nsend 100\nreceive 200: Oh\n")

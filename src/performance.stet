@@ -12,7 +12,16 @@ import ./schedule { Gap }
 import ./typist { Manner, Typist, follows_script }
 
 // One passage as it was played, with the frame of each stroke.
-pub data Take { recording: Recording, frames: List<Int>, manner: Manner }
+pub data Take { recording: Recording, frames: List<Int>, manner: Manner, dots: Entrance? }
+
+// The dots appear on `frame`, and `before` is the first stroke on a later one.
+pub data Entrance { frame: Int, before: Int }
+
+// The frame of the dots, if they're the last thing to come before the stroke `at`.
+pub fn Take.dots_before(self, at: Int) -> Int? {
+  dots = try @dots
+  if dots.before == at { dots.frame } else { none }
+}
 
 // The typist can't make the passage's cue, and `earliest` is the first frame that would do.
 // `done` has the takes of the passages before it.
@@ -210,12 +219,23 @@ fn perform_passage(
     shares = rhythm.shares(recording.strokes, gaps, opening, cue)
     if schedule.fit(gaps, shares, previous, passage.frame) is some(frames) {
       autocorrect = attempt.autocorrect
-      return Take { recording, frames, manner }
+      dots = place_dots(passage, previous, frames)
+      return Take { recording, frames, manner, dots }
     }
   }
 
   // This is proved never to be reached. A panic in its place would need no proof.
   fail NoTime { earliest }
+}
+
+// The dots are fitted around strokes that are already timed, so the typist takes no notice. They
+// never begin before the cue above, or cueing their message anew would move a row from before it.
+fn place_dots(passage: Passage, previous: Int, frames: [Int]) -> Entrance? {
+  dots = try passage.dots
+  frame = max(passage.frame - dots.frames, max(previous, 0))
+
+  // If no stroke is later, not even their message, they have no frame.
+  Entrance { frame, before: try frames.find_where(struck => struck > frame) }
 }
 
 // Whether a manner that makes no mistakes gets to the passage's cue at top speed.

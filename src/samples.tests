@@ -127,6 +127,21 @@ fn Sample.workable_frame(self, staged: Staged, cue: Str, rest: Str, spare: Int) 
   earliest + spare * spare * @fps.thousandths / 384_000
 }
 
+// The script with dots before its messages, each for the next of `lengths`. A 0 leaves them out.
+pub fn with_dots(script: Str, lengths: [u8]) -> Text {
+  var dotted = "", messages = 0
+  for line in script.lines() {
+    if line.starts_with("receive") {
+      if lengths.get(messages) is some(length) and length > 0 { dotted += "dots for {length}\n" }
+      messages += 1
+    }
+
+    dotted += "{line}\n"
+  }
+
+  dotted
+}
+
 // The frame that the command names if it refuses the scene.
 pub fn refusal(script: Str, seed: Int) -> Int? {
   _ = performance.perform(scene.parse(script), seed) catch TooLate(late) { return late.earliest }

@@ -5,9 +5,9 @@ import file_details
 import io
 import system
 import ./key_log
-import ./performance { TooLate }
+import ./performance { Take, TooLate }
 import ./picture
-import ./scene { ScriptError }
+import ./scene { Passage, ScriptError }
 import ./screen
 import ./typist { Manner }
 
@@ -65,6 +65,16 @@ table sacrifice(manner: Manner) -> Str? {
   :careful                       => "some slips"
   :steady                        => "slips"
   :flawless or :direct or :blunt => "slips and autocorrections"
+}
+
+// The note on dots that didn't get all of their frames.
+fn shortfall(passage: Passage, played: Take) -> Text? {
+  dots = try passage.dots
+  first = played.dots?.frame else passage.frame
+  got = passage.frame - first
+  if got == dots.frames { return none }
+  "line {dots.line}: the dots got {got} of {dots.frames} frames, "
+    + "as they can't begin before frame {first}"
 }
 
 fn check_names_differ(options: Options) {
@@ -133,6 +143,7 @@ fn run(options: Options) {
   }
 
   for at, passage in script.passages {
+    if shortfall(passage, takes[at]) is some(note) { io.print_error("hesitate: {note}") }
     if passage.drafts.size > 0 and sacrifice(takes[at].manner) is some(lost) {
       io.print_error(
         "hesitate: line {passage.line}: frame {passage.frame} is tight, so {lost} were left out"

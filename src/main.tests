@@ -140,6 +140,28 @@ test "holds count toward the earliest frame of a send or a start" with scenarios
   })
 }
 
+test "dots that can't have all of their frames get a note, and the take is saved" with scenarios {
+  with_tool(() => {
+    (text, line, got, first) = each(
+      ("dots for 48\nreceive 24: Hello\n", 1, 24, 0),
+      ("dots for 48\nreceive 0: Hello\n", 1, 0, 0),
+      ("draft: Hi\nsend 200\ndots for 48\n\nreceive 247: Hello\n", 3, 47, 200),
+    )
+    write_file("in", text)
+    note = "line {line}: the dots got {got} of 48 frames, as they can't begin before frame {first}"
+    expect run_command("in --svg a.svg --log a.csv")
+      == CommandResult { stderr: "hesitate: {note}\n" }
+    expect read_file("a.csv")?.ends_with("receive,Hello,,script\n") == true
+  })
+}
+
+test "dots that only just have all of their frames get no note" with scenarios {
+  with_tool(() => {
+    write_file("in", "dots for 48\nreceive 48: Hello\ndots for 1\nreceive 49: Well?\n")
+    expect run_command("in --svg a.svg --log a.csv") == CommandResult {}
+  })
+}
+
 test "dots make no cue later" with scenarios {
   with_tool(() => {
     write_file("in", "fps: 25\ndraft: Hi\ndots for 3\nreceive 8: Well?\n")

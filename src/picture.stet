@@ -9,6 +9,7 @@ import ./screen { Film, Message, Span, Sprite }
 import ./typeset { Direction }
 
 const style: Html = embed "style.html"
+const pulse_style: Html = embed "pulse.html"
 
 const screen_width = 390
 const header_bottom = 124
@@ -18,6 +19,9 @@ const padding = 8  // above and below the text, in the field and in a bubble
 const field_text_left = 30
 const bubble_width = 14_700  // the room for text, in typeset's units
 const margin = 18            // between a bubble and its side of the screen
+
+const dots_width = 62
+const dots_height = line_height + 2 * padding  // that of a message with one line
 
 // The rectangle of a bubble or of the field.
 data Outline { left: Int, top: Int, width: Int, height: Int }
@@ -39,10 +43,12 @@ pub fn draw(scene: Scene, film: Film) -> Text {
     .sorted_by(span => layer(span.sprite))
     .map(span => timed(span, scene.rate, draw_span(span, bubbles, scene)))
   shapes = bubbles.map(bubble => bubble.shape)
+  has_dots = film.spans.any(span => span.sprite is :conversation(_, _, some(_)))
+  styles: Html = if has_dots { "{style}{pulse_style}" } else { style }
   svg: Html = """
     <svg xmlns="http://www.w3.org/2000/svg" viewBox="0 0 390 844" font-size="{font_size}" fill="#fff" xml:space="preserve">
     <title>{scene.contact}</title>
-    {style}<defs>
+    {styles}<defs>
     {shapes}</defs>
     <rect width="390" height="844" fill="#000"/>
     {keypad.draw(scene.layout)}
@@ -54,13 +60,13 @@ pub fn draw(scene: Scene, film: Film) -> Text {
 }
 
 table layer(sprite: Sprite) -> Int {
-  :conversation(_, _)  => 0
-  :input(_, _)         => 1
-  :highlight(_, _, _)  => 2
-  :line(_, _, _, _, _) => 3
-  :caret(_, _)         => 4
-  :suggestion(_, _)    => 5
-  :touch(_)            => 6
+  :conversation(_, _, _) => 0
+  :input(_, _)           => 1
+  :highlight(_, _, _)    => 2
+  :line(_, _, _, _, _)   => 3
+  :caret(_, _)           => 4
+  :suggestion(_, _)      => 5
+  :touch(_)              => 6
 }
 
 fn ms(micros: Int) -> F64 { F64(micros) / 1000.0 }
@@ -79,7 +85,7 @@ fn timed(span: Span, rate: Rate, shape: Html) -> Html {
 
 fn draw_span(span: Span, bubbles: [Bubble], scene: Scene) -> Html {
   match span.sprite {
-    :conversation(count, rows) => conversation(bubbles[..count], rows, span.from, scene.rate)
+    :conversation(count, rows, dots) => conversation(span, bubbles[..count], rows, dots, scene.rate)
     :input(rows, is_empty) => input(rows, is_empty)
     :highlight(row, x, width) => {
       "<rect x='{field_x(x)}' y='{row_top(row)}' width='{pixels(width)}' height='22' rx='3' fill='#0a84ff' opacity='.55'/>"
@@ -147,18 +153,25 @@ fn input(rows: Int, is_empty: Bool) -> Html {
 }
 
 // A bubble is drawn once, at its place in one long column. `bottom` is where it ends there.
-data Bubble { shape: Html, bottom: Int, frame: Int }
+// It pushes the column up on the frame `pushes_at`, unless the dots had already made room for it.
+data Bubble { shape: Html, bottom: Int, is_sent: Bool, pushes_at: Int? }
+
+// One person's bubbles stand closer together.
+fn gap_below(above: read Bubble?, is_sent: Bool) -> Int {
+  if above?.is_sent == is_sent { 4 } else { 12 }
+}
 
 fn stack_bubbles(messages: [Message]) -> List<Bubble> {
   var bubbles = List<Bubble>(), bottom = 0
   for at, message in messages {
-    top = bottom + if messages.get(at - 1)?.is_sent == message.is_sent { 4 } else { 12 }
+    top = bottom + gap_below(bubbles.last(), message.is_sent)
     (shape, height) = bubble(message)
     bottom = top + height
     bubbles.push(Bubble {
       shape: "<g id='m{at}' transform='translate(0 {top})'>{shape}</g>\n",
       bottom,
-      frame: message.frame,
+      is_sent: message.is_sent,
+      pushes_at: if message.replaces_dots and height <= dots_height { none } else { message.frame },
     })
   }
 
@@ -198,27 +211,47 @@ fn lay_out(message: Message) -> (Outline, List<Placed>) {
 
 // Returns the bubble's height too.
 fn bubble(message: Message) -> (Html, Int) {
-  (Outline { left, width, height, .. }, lines) = lay_out(message)
+  (outline, lines) = lay_out(message)
   texts =
     lines.map(line => text_line(F64(line.left), line.top, line.text, line.width, line.direction))
+  shape: Html = "{backdrop(outline, message.is_sent)}{texts}"
+  (shape, outline.height)
+}
 
-  // The tail points to the side that the message came from.
-  (color, tail_x, facing) = if message.is_sent {
+// An empty bubble, whose top is at 0. The tail points to the side that it came from.
+fn backdrop(outline: Outline, is_sent: Bool) -> Html {
+  Outline { left, width, height, .. } = outline
+  (color, tail_x, facing) = if is_sent {
     ("#0a84ff", left + width, 1)
   } else {
     ("#2c2c2e", left, -1)
   }
 
-  shape: Html = """
-    <g fill="{color}"><rect x="{left}" width="{width}" height="{height}" rx="19"/><path transform="translate({tail_x} {height}) scale({facing} 1)" d="M0-19C0-8 1-4 6 0-2 1-9-2-14-8Z"/></g>{texts}
+  """
+    <g fill="{color}"><rect x="{left}" width="{width}" height="{height}" rx="19"/><path transform="translate({tail_x} {height}) scale({facing} 1)" d="M0-19C0-8 1-4 6 0-2 1-9-2-14-8Z"/></g>
     """
-  (shape, height)
 }
 
-// Places the column so that its last bubble is just above the field.
-fn conversation(bubbles: [Bubble], rows: Int, frame: Int, rate: Rate) -> Html {
-  last = bubbles.last() else return ""
-  shift = field_outline(rows).top - 22 - last.bottom
+// The dots' bubble, for as long as `span` lasts. They pulse in time from the frame `since`, so they
+// don't start over when the field grows.
+fn dots_bubble(span: Span, top: Int, since: Int, rate: Rate) -> Html {
+  start = rate.change_micros(since)
+  until = span.until else panic("a message replaces the dots")
+  times = (rate.change_micros(until) - start).ceil_div(1_200_000)
+  circles = List.filled_by(3, at => {
+    circle: Html = "<circle class='pulse' cx='{margin + dots_width / 2 + 13 * (at - 1)}' cy='{dots_height / 2}' r='4.5' fill='#aeaeb2' opacity='.4' style='--at:{ms(start + at * 180_000)}ms;--times:{times}'/>"
+    circle
+  })
+
+  back = backdrop(Outline { left: margin, top: 0, width: dots_width, height: dots_height }, false)
+  "<g class='dots' transform='translate(0 {top})'>{back}{circles}</g>"
+}
+
+// Places the column so that its last bubble, or that of the dots, is just above the field.
+fn conversation(span: Span, bubbles: [Bubble], rows: Int, dots: Int?, rate: Rate) -> Html {
+  floor = field_outline(rows).top - 22
+  room = if dots is none { 0 } else { gap_below(bubbles.last(), false) + dots_height }
+  shift = floor - room - (bubbles.last()?.bottom else 0)
   var in_view = List<Html>()
   for at in bubbles.partition_point(
     bubble => bubble.bottom + shift <= header_bottom - 20
@@ -226,8 +259,13 @@ fn conversation(bubbles: [Bubble], rows: Int, frame: Int, rate: Rate) -> Html {
     in_view.push("<use href='#m{at}' y='{shift}'/>")
   }
 
-  if frame != last.frame or frame == 0 { return "{in_view}" }
-  "<g class='settle' style='--at:{ms(rate.change_micros(frame))}ms'>{in_view}</g>"
+  if dots is some(since) {
+    in_view.push(dots_bubble(span, floor - dots_height, since, rate))
+  }
+
+  pushed_at = dots else bubbles.last()?.pushes_at
+  if pushed_at != span.from or span.from == 0 { return "{in_view}" }
+  "<g class='settle' style='--at:{ms(rate.change_micros(span.from))}ms'>{in_view}</g>"
 }
 
 // This is drawn last, so the conversation scrolls under it.

@@ -57,3 +57,27 @@ test "only the bubbles in view are placed" {
   last = svg_of(script).lines().last_where(line => line.contains("<use")) else panic("no bubbles")
   expect last.contains("#m99") and last.count("<use") == 9
 }
+
+test "only a scene that shows the dots has their style" {
+  expect svg_of("dots for 5\nreceive 9: a").contains("@keyframes pulse")
+  expect not svg_of("receive 9: a").contains("pulse")
+  expect svg_of("dots for 5\nreceive 0: a") == svg_of("receive 0: a")
+}
+
+test "the dots push the conversation up, and their message only does if it needs more room" {
+  (message, pushes) = each(("Well?", false), ("so very ".repeat(12), true))
+  svg = svg_of("fps: 25\nreceive 0: a\ndots for 50\nreceive 100: {message}")
+  expect svg.contains("<g class='settle' style='--at:1990ms'><use")
+  expect svg.contains("<g class='settle' style='--at:3990ms'><use") == pushes
+}
+
+test "the dots keep pulsing in time while the field grows" {
+  svg = svg_of(
+    "fps: 25\nreceive 50: a\ndraft: {"so very ".repeat(12)}\ndots for 2950\nreceive 3000: b"
+  )
+  bubbles = svg.lines().filter(line => line.contains("class='dots'"))
+  expect bubbles.size >= 3 and bubbles.all(line => line.contains("--at:1990ms;--times:"))
+
+  // That's enough pulses of 1.2 seconds to last for 118.
+  expect bubbles.last()?.count("--times:99'") == 3
+}

@@ -17,7 +17,9 @@ const max_suggestion = 15  // glyphs, which is more than the strip above the key
 // Something that comes and goes. A `row` of the field is counted from the bottom, so that a line
 // moves up as the field grows. `x` is from the left, and it and `width` are in typeset's units.
 pub type Sprite =
-  | conversation(messages: Size, rows: Int)  // the first so many, above a field of so many rows
+  // The first so many messages, above a field of so many rows. If the dots are below them, `dots`
+  // is the frame on which those appeared.
+  | conversation(messages: Size, rows: Int, dots: Int?)
   | input(rows: Int, is_empty: Bool)
   | highlight(row: Int, x: Int, width: Int)  // behind a word that autocorrect has swapped
   | line(row: Int, x: Int, width: Int, text: Text, direction: Direction)
@@ -30,7 +32,7 @@ pub type Touch = key(Glyph) | backspace | slide
 // The sprite is seen from the frame `from`, and is gone in the frame `until`.
 pub data Span { sprite: Sprite, from: Int, until: Int? }
 
-pub data Message { glyphs: List<Glyph>, is_sent: Bool, frame: Int }
+pub data Message { glyphs: List<Glyph>, is_sent: Bool, frame: Int, replaces_dots: Bool = false }
 
 pub data Film { messages: List<Message> = [], spans: List<Span> = [] }
 
@@ -41,6 +43,7 @@ type Phone {
   swapped: Line? = none,               // the glyphs that autocorrect has put in
   showing: Map<Sprite, Size> = Map(),  // where each unfinished span is in the film
   last_touch: Size? = none,
+  dots: Int? = none,  // the frame on which they appeared, until their message does
 }
 
 pub fn film(takes: [Take], rate: Rate) -> Film {
@@ -48,6 +51,11 @@ pub fn film(takes: [Take], rate: Rate) -> Film {
   phone.show(0)
   for played in takes {
     for at, stroke in played.recording.strokes {
+      if played.dots_before(at) is some(frame) {
+        phone.dots = frame
+        phone.show(frame)
+      }
+
       phone.apply(stroke, played.frames[at])
       phone.show(played.frames[at])
       phone.show_touch(stroke.action, played.frames[at], rate)
@@ -61,7 +69,11 @@ fn Phone.apply(edit self, stroke: Stroke, frame: Int) {
   if stroke.reason is not :autocorrect { @swapped = none }
   match stroke.action {
     :send => @film.messages.push(Message { glyphs: @field.glyphs(), is_sent: true, frame })
-    :receive(glyphs) => @film.messages.push(Message { glyphs, is_sent: false, frame })
+    :receive(glyphs) => {
+      replaces_dots = @dots is not none
+      @film.messages.push(Message { glyphs, is_sent: false, frame, replaces_dots })
+      @dots = none
+    }
     :autocorrect(replaced, word) => {
       start = @field.before.size - replaced
       @swapped = Line { start, end: start + word.size }
@@ -112,7 +124,7 @@ spec fn is_in_field(sprite: Sprite, rows: Int) -> Bool {
       0 <= row < rows and 0 <= x <= x + width <= reach
     }
     :caret(row, x) => 0 <= row < rows and 0 <= x <= reach
-    :conversation(_, height) | :input(height, _) => height == rows
+    :conversation(_, height, _) | :input(height, _) => height == rows
     :suggestion(_, _) | :touch(_) => true
   }
 }
@@ -133,7 +145,7 @@ fn Phone.sprites(edit self) -> List<Sprite> {
   @top_line = @top_line.clamp(max(cursor_line + 1 - rows, 0), min(cursor_line, lines.size - rows))
 
   var sprites: List<Sprite> = [
-    :conversation(@film.messages.size, rows),
+    :conversation(@film.messages.size, rows, @dots),
     :input(rows, glyphs.is_empty()),
   ]
   for at in @top_line..@top_line + rows {

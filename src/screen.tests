@@ -1,7 +1,7 @@
 import ./key_log
 import ./log_reader { Row }
 import ./performance
-import ./samples { Sample }
+import ./samples { Sample, with_dots }
 import ./scene
 
 fn takes_of(script: Str, seed: Int) -> List<Take> { performance.perform(scene.parse(script), seed) }
@@ -26,8 +26,11 @@ fn Film.text_at(self, frame: Int) -> Text {
 }
 
 fn Film.message_count_at(self, frame: Int) -> List<Int> {
-  @at(frame)
-    .filter_map(sprite => if sprite is :conversation(count, _) { some(Int(count)) } else { none })
+  @at(frame).filter_map(sprite => if sprite is :conversation(count, _, _) {
+    some(Int(count))
+  } else {
+    none
+  })
 }
 
 const quarrel = """
@@ -81,13 +84,13 @@ fn touch_for(row: Row) -> Touch? {
   }
 }
 
-fn check_frame(sprites: [Sprite], row: Row, message_count: Int) {
+fn check_frame(sprites: [Sprite], row: Row, message_count: Int, dots: Int?) {
   field = sprites.filter(sprite => sprite is :input(_, _) | :line(_, _, _, _, _) | :caret(_, _))
   expect views_of(row).any(view => view.size == field.size and view == Set.of(field))
 
-  [:conversation(count, rows)] =
-    sprites.filter(sprite => sprite is :conversation(_, _)) else panic("expected one conversation")
-  expect count == message_count and field.has(:input(rows, row.field.is_empty()))
+  [:conversation(count, rows, since)] = sprites.filter(sprite => sprite is :conversation(_, _, _))
+    else panic("expected one conversation")
+  expect count == message_count and since == dots and field.has(:input(rows, row.field.is_empty()))
   if touch_for(row) is some(touch) {
     expect sprites.filter(sprite => sprite is :touch(_)) == [:touch(touch)]
   }
@@ -109,16 +112,26 @@ fn check_against_log(script: Str, seed: Int) {
   }
 
   starting = shot.spans.group_by(span => span.from)
-  var shown = Film {}
-  for row in rows {
+  var shown = Film {}, dots: Int? = none
+  for at, row in rows {
     if row.event is "send" | "receive" {
       glyphs = log_reader.characters(row.text)
-      shown.messages.push(Message { glyphs, is_sent: row.event == "send", frame: row.frame })
+      (is_sent, replaces_dots) = (row.event == "send", dots is not none)
+      shown.messages.push(Message { glyphs, is_sent, frame: row.frame, replaces_dots })
     }
 
-    if starting.get(row.frame) is some(spans) { shown.spans.extend(spans) }
+    // Dots that share a row's frame are seen along with it.
+    if row.event == "receive" { dots = none }
+    if rows[at..].first_items(2).any(near => near.event == "dots" and near.frame == row.frame) {
+      dots = row.frame
+    }
+
+    if rows.get(at - 1)?.frame != row.frame and starting.get(row.frame) is some(spans) {
+      shown.spans.extend(spans)
+    }
+
     shown.spans.retain(span => (span.until else Int.max_value()) > row.frame)
-    check_frame(shown.at(row.frame), row, shown.messages.size)
+    check_frame(shown.at(row.frame), row, shown.messages.size, dots)
   }
 
   expect shot.messages == shown.messages
@@ -128,8 +141,29 @@ test "each stroke shows on its own frame, and not before" (seed: u8) {
   check_against_log(quarrel, seed)
 }
 
-test "the screen agrees with the log in every frame of any scene" (sample: Sample) {
-  check_against_log(sample.stage().script, sample.seed)
+test "the screen agrees with the log in every frame of any scene" (sample: Sample, dots: List<u8>) {
+  check_against_log(with_dots(sample.stage().script, dots), sample.seed)
+}
+
+test "the dots are on screen from their frame until their message, and at no other time" {
+  script = "dots for 9\nreceive 5: a\ndots for 9\nreceive 7: b\ndots for 2\nreceive 12: c\nend 20"
+  check_against_log(script, 1)
+  shot = film(takes_of(script, 1), Rate.standard())
+  expect List
+      .filled_by(25, frame => frame)
+      .filter(frame => shot.at(frame).any(sprite => sprite is :conversation(_, _, some(_))))
+    == [0, 1, 2, 3, 4, 5, 6, 10, 11]
+}
+
+test "the dots change nothing on the screen but the conversation" (length: u8, seed: Int) {
+  // They may come while a key is down, or a swapped word is highlighted.
+  plain = "words: worry\ndraft: so sorry about that\nreceive 250: Well?"
+  spans = [plain, with_dots(plain, [length])].map(script => {
+    film(takes_of(script, seed), Rate.standard()).spans
+      .filter(span => span.sprite is not :conversation(_, _, _))
+  })
+
+  expect spans[0] == spans[1]
 }
 
 test "the screen agrees with the log while the field scrolls, and through lines of spaces" {

@@ -35,6 +35,7 @@ class State:
     field: list
     cursor: int
     messages: list
+    has_dots: bool = False
 
 
 def replay(rows):
@@ -53,7 +54,8 @@ def replay(rows):
             field, cursor, messages = [], 0, messages + [("send", "".join(field))]
         elif event == "receive":
             messages = messages + [("receive", row["text"])]
-        states.append(State(int(row["frame"]), event, field, cursor, messages))
+        has_dots = event == "dots" or (states[-1].has_dots and event != "receive")
+        states.append(State(int(row["frame"]), event, field, cursor, messages, has_dots))
     return states
 
 
@@ -169,10 +171,32 @@ def check_bubbles(seen, state):
         check_order(rows, text)
         left, right = bubble["left"], SCREEN["right"] - bubble["right"]
         assert min(left, right) > 0 and (right < left) == (event == "send"), f"{bubble} is on the wrong side"
-    for upper, lower in zip(bubbles, bubbles[1:] + [field]):
+    column = bubbles + seen["dots"]
+    for upper, lower in zip(column, column[1:] + [field]):
         assert upper["bottom"] < lower["top"], f"{upper} overlaps {lower}"
-    if bubbles:
-        assert field["top"] - bubbles[-1]["bottom"] < 23, "the latest bubble isn't just above the field"
+    if column:
+        assert field["top"] - column[-1]["bottom"] < 23, "the latest bubble isn't just above the field"
+
+
+def check_dots(seen, state):
+    assert len(seen["dots"]) == state.has_dots, f"{len(seen['dots'])} bubbles have dots"
+    for bubble in seen["dots"]:
+        assert 0 < bubble["left"] < bubble["right"] < SCREEN["right"] / 2, f"{bubble} is on the wrong side"
+        assert len(bubble["dots"]) == 3 and all(is_inside(dot, bubble) for dot in bubble["dots"])
+        assert all(dot["opacity"] > 0.3 for dot in bubble["dots"]), "a dot has faded out"
+        for above in seen["bubbles"][-1:]:
+            assert bubble["top"] - above["bottom"] < 13, "the dots aren't just below the last message"
+
+
+def check_pulse(drawn, fps):
+    """Sees that each dot brightens and dims in any two seconds for which it's there. `drawn` has every frame."""
+    length = round(2 * fps)
+    for first in range(len(drawn) - length + 1):
+        bubbles = [bubble for seen in drawn[first : first + length] for bubble in seen["dots"]]
+        if len(bubbles) == length:
+            for at in range(3):
+                opacities = [bubble["dots"][at]["opacity"] for bubble in bubbles]
+                assert max(opacities) - min(opacities) > 0.3, f"a dot is still, from frame {first}"
 
 
 def run_in_svg(script):
@@ -230,12 +254,15 @@ def check(scene):
         try:
             check_field(seen, state)
             check_bubbles(seen, state)
+            check_dots(seen, state)
             if frame == state.frame and state.event in ("key", "space", "backspace", "cursor"):
                 assert seen["carets"][0]["opacity"] == 1, "the caret is blinking while the typist is busy"
             for slot in seen["suggestions"]:
                 assert is_inside(slot["word"], slot), f"{slot['word']} spills out of its slot"
         except AssertionError as error:
             raise AssertionError(f"{scene.name}, frame {frame}: {error}") from error
+    if len(frames) > changes[-1]:
+        check_pulse(drawn["frames"], fps)
 
 
 if not shutil.which("chromium"):

@@ -30,6 +30,13 @@ function bubble(use) {
   return { lines: all('text', shape).map(text => line(text, down)), ...box(outline, down) };
 }
 
+function dots(group) {
+  const outline = group.querySelector('rect');
+  const down = outline.getBoundingClientRect().top;
+  const dot = circle => ({ opacity: Number(getComputedStyle(circle).opacity), ...box(circle, down) });
+  return { dots: all('circle', group).map(dot), ...box(outline, down) };
+}
+
 const suggestion = slot => ({ word: line(slot.nextElementSibling), ...box(slot) });
 const caret = bar => ({ opacity: Number(getComputedStyle(bar.parentNode).opacity), ...box(bar) });
 
@@ -42,6 +49,7 @@ const frames = TIMES.map(time => {
     lines: visible(':root > g > text[textLength]:not([text-anchor="middle"])').map(text => line(text)),
     carets: visible('rect[width="2"]').map(caret),
     bubbles: visible('use').map(bubble),
+    dots: visible('.dots').map(dots),
     suggestions: visible(':root > g > rect[width="162"]').map(suggestion),
   };
 });

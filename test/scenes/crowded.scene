@@ -14,5 +14,6 @@ draft: First of all,  we went on and on, we went on and on, we went on and on, w
 draft: Once again,  we went on and on, we went on and on, we went on and on, we went on and on, we went on and on, we went on and on,                                                                       WWWWWWWWWWWWWWWWWWWWWWWWWWWWWW at last
 send 3000
 draft: ok
+dots for 90
 receive 3100: Hm
 send 3200

@@ -67,6 +67,26 @@ spec fn keeps_holds(played: Take, passage: Passage, opening: Opening, previous: 
   }
 }
 
+// The dots begin so many frames before their message, or else as early as the cue above and frame 0
+// allow. They're only left out if none were asked for, or the message is on frame 0.
+spec fn has_its_dots(played: Take, passage: Passage, previous: Int) -> Bool {
+  asked = passage.dots else return played.dots is none
+  dots = played.dots else return passage.frame == 0
+  wanted = passage.frame - asked.frames
+  dots.frame == (if wanted >= 0 and wanted >= previous { wanted } else { max(previous, 0) })
+}
+
+// The dots come before the passage's own cue and never before the one above, so no two overlap.
+// They're after every stroke up to their frame, and before every later one.
+spec fn has_dots_in_order(played: Take, passage: Passage, previous: Int) -> Bool {
+  dots = played.dots else return true
+  previous <= dots.frame < passage.frame
+    and 0 <= dots.before < played.frames.size
+    and every at in 0..played.frames.size {
+      (at < dots.before) == (played.frames[at] <= dots.frame)
+    }
+}
+
 spec fn is_take_of(
   played: Take,
   passage: Passage,
@@ -80,6 +100,8 @@ spec fn is_take_of(
     and is_on_time(played, passage, opening, previous)
     and is_within_top_speed(played, passage, opening, previous, rate)
     and keeps_holds(played, passage, opening, previous)
+    and has_its_dots(played, passage, previous)
+    and has_dots_in_order(played, passage, previous)
 }
 
 // Each passage picks up the field and the time from the one before.

@@ -27,15 +27,18 @@ Open the SVG in a browser. It plays once, from frame 0. For another take, add `-
     draft: I'm sorry I made you wait all night
     hold for 72
     send 840
+    dots for 48
+    receive 960: Come over.
 
 | Line | Meaning |
 |-|-|
 | `draft: TEXT` | The typist gets to this text, and stops to look at it. With no text, it's all deleted. |
 | `draft FRAME: TEXT` | A cued draft, which is finished on this frame. A scene may finish with one. |
-| `hold for N` | The draft above, cued or not, stays as it is. The log's next row comes at least N frames after the draft's, where N is from 1 to 999,999,999. |
+| `hold for N` | The draft above, cued or not, stays as it is. The log's next row, other than the dots', comes at least N frames after the draft's, where N is from 1 to 999,999,999. |
 | `start FRAME` | The next draft's first keystroke is on this frame, so that draft has to change the text. The drafts above are finished before then, and the last stays in the field. |
 | `send FRAME` | The last draft goes out on this frame. |
 | `receive FRAME: TEXT` | A message arrives. The drafts above it are finished by then, and the last stays in the field. |
+| `dots for N` | Three dots show that the other person is typing, from N frames before the `receive` below until its message replaces them. N is from 1 to 999,999,999. |
 | `end FRAME` | The scene ends, with the last draft unsent. It's only needed if that draft isn't cued. |
 | `mood: NAME` | From here on the typist is `calm`, `nervous` (the default), `sad`, `angry` or `tipsy`. This sets the pace, the slips, and how much they'd backspace before moving the cursor. |
 | `words: A, B` | Autocorrect swaps each of these in once, for the first word that's close to it. |
@@ -44,8 +47,14 @@ Open the SVG in a browser. It plays once, from frame 0. For another take, add `-
 | `contact: NAME`, `clock: 23:41` | What's at the top of the screen. |
 
 The lines with a FRAME are the cues, and each has to be later than the one before. Only comments and
-settings may stand between a `start` or a `hold for` and its draft. Changing a cue's frame or a hold
-changes no row of the log before the cue above it.
+settings may stand between a `start` or a `hold for` and its draft, or a `dots for` and its `receive`.
+Changing a cue's frame or a hold changes no row of the log before the cue above it.
+
+The dots pulse in a small grey bubble below the last message, and the conversation moves up to make
+room. The typist takes no notice, so they may appear in the middle of a word or during a hold, and they
+make no cue late. They can't begin before frame 0, or before the cue above their `receive`, where they'd
+disturb the sound that's been laid if that `receive` were moved. If that leaves fewer than N frames, a
+note says how many they got, and the take is still saved.
 
 When a cue is tight, the typist hurries, and then leaves out mistakes, which the command tells you.
 If that isn't enough, it saves nothing, names the earliest frame that would do, and exits with 1.
@@ -76,6 +85,7 @@ start with an empty field. Numbers count characters as a person sees them, so an
 | `autocorrect` | The `number` characters before the cursor become `text`. |
 | `draft` | No key is pressed. The field now holds a scripted draft, which `text` repeats. |
 | `send` | The field's text, which `text` repeats, goes out. The field is emptied. |
+| `dots` | The dots appear. This comes after any other row on its frame. Dots that get no frame have no row. |
 | `receive`, `end` | The scene's other cues. A `start` has no row of its own. |
 
 The `reason` is `script`, or `slip` or `autocorrect` from a mistake until it's noticed, or `repair`.
@@ -91,7 +101,7 @@ The proofs start from the scene as it was read, hold for any seed, and cover the
   sent or received that wasn't cued.
 - Each cue falls on its frame, and each keystroke has a frame of its own, at no more than top speed.
   A cued draft is finished on its frame, and a `start`'s frame has the next draft's first edit.
-- Nothing happens for as long as a draft is held, so it stays in the field, exact and untouched.
+- There's no stroke or cue for as long as a draft is held, so it stays in the field, exact and untouched.
 - A cue is refused if it's before the earliest frame, which the refusal names, and is made otherwise.
   That's when the quickest of three faultless ways gets there from the cue before: the mood's own,
   moving the cursor to each change, or retyping all that's between the changes. All three revise by
@@ -103,6 +113,15 @@ so it's only tested that the speeds are those above, and that a cue isn't refuse
 backspace to the first change and retype, or to delete the draft and type the next afresh. Also only
 tested: that the edit on a `start`'s frame is a keystroke and never an autocorrection, where spare time
 goes, and that changing a cue or a hold leaves the log alone before the cue above it.
+
+**The dots.** It's proved that they're timed to begin N frames before their message, or else on the frame
+of the cue above or frame 0, and are only left out before a `receive 0`. They're placed after every stroke
+up to their frame, and before every later one. All that's proved of the keystrokes, such as the earliest
+frame, holds with dots too.
+
+Only tested, on generated scenes: that their row is written there, that adding them changes no other row,
+and that they're on screen from that row until their message and at no other time. Their note is tested
+on examples.
 
 **Mistakes.** It's proved that when a slip is invented, its first character is another one, from a key
 that shares an edge with the one that was meant. It's also proved that when autocorrect is asked about
@@ -120,11 +139,11 @@ program's own table of widths, and the SVG stretches each line to its width ther
 
 Only tested: that the picture agrees with the log, that a highlight is worked out from the same line
 and direction as the text that's drawn over it, and that the SVG draws what was laid out. For
-generated scenes, the lines, caret, pressed key and messages of every frame are compared with the log
-before they're drawn. Chromium, if it's installed, then measures the example and the scenes in
+generated scenes, the lines, caret, pressed key, messages and dots of every frame are compared with the
+log before they're drawn. Chromium, if it's installed, then measures the example and the scenes in
 test/scenes, at every frame or, in a long scene, around each stroke. It reads the field, the caret's
-place and each bubble's words and side, and checks that text runs the right way and doesn't spill out.
-It also compares the table of widths with the font.
+place and each bubble's words and side, and checks that text runs the right way and doesn't spill out,
+and that the dots are in their place and pulse. It also compares the table of widths with the font.
 
 **Files.** It's proved that nothing is saved after a refusal, or to a name that wasn't first checked
 against the scene's. The compiler checks that the command uses no clock and no luck but the seed's.

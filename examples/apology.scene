@@ -5,6 +5,7 @@ layout: qwerty
 words: worry, prod, kissed
 
 receive 0: I kept a seat for you.
+dots for 24
 receive 36: Front row. It had your name on it and everything.
 
 # Alex's thumbs come down on frame 96, and the angry draft stays up for three seconds.
@@ -18,6 +19,8 @@ draft: I'm sorry you feel that I missed your big night
 hold for 84
 draft: I'm sorry that I missed your big night
 hold for 72
+# Robin starts typing while Alex is still staring at that.
+dots for 48
 receive 900: Are you even going to answer?
 mood: sad
 draft: I'm so sorry that I missed your big night. I was scared.
@@ -33,4 +36,5 @@ draft: I'm proud of you
 hold for 60
 send 1680
 
+dots for 60
 receive 1770: There's a matinee on Sunday 🎭

@@ -576,7 +576,7 @@ test "a word is swapped whole and alone, whatever marks are around it" (
 const example: Str = embed "../examples/apology.scene"
 
 test "every draft in the example stays up long enough to be read" (seed: Int) {
-  rows = replay(log_of(example, seed))
+  rows = replay(log_of(example, seed)).filter(row => row.event != "dots")
   for at, row in rows {
     // That's a second, and a frame for each character.
     if row.event == "draft" and not row.field.is_empty() {

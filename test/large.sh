@@ -24,3 +24,14 @@ printf 'start 9\ndraft: First\nhold for 999000000\ndraft 999999999: Once%s\nhold
 "$PROGRAM" directed --svg directed.svg --log directed.csv
 test "$(sed -n 2p directed.csv | cut -d , -f 1)" = 9
 test "$(tail -n 2 directed.csv | cut -d , -f 1 | tr '\n' ' ')" = "999999998 999999999 "
+
+# The dots are there for the whole of a long draft, and then before each of many messages.
+{
+  printf 'dots for 999999999\nreceive 0: Well?\ndraft: Once%s\n' "$middle"
+  printf 'dots for 999999999\nreceive 999990000: Well?\n'
+  awk 'BEGIN { for (n = 1; n <= 1000; n++) print "dots for 5\nreceive " 999990000 + 9 * n ": ?" }'
+} > dotted
+"$PROGRAM" dotted --svg dotted.svg --log dotted.csv 2> notes
+test "$(sed -n 3p dotted.csv)" = '0,0.000,dots,,,script'
+test "$(grep -c ',dots,' dotted.csv)" = 1001
+test "$(cut -d ' ' -f 3,7 notes | tr '\n' ' ')" = '1: 0 4: 999990000 '

@@ -92,66 +92,77 @@ The `reason` is `script`, or `slip` or `autocorrect` from a mistake until it's n
 
 ## What's proved, and what's tested
 
-The proofs start from the scene as it was read, hold for any seed, and cover the runs that don't crash.
+The proofs hold for any scene and seed, in runs that don't crash. They start from the scene as it was
+read, and stop before the log and the SVG are written. So reading the scene, writing those two files, the
+wording of notes and refusals, and that nothing crashes are only tested. For that, generated scenes are
+replayed from their logs.
 
-**The keystrokes.** It's proved that:
-- Replaying them shows every draft exactly, and in order. No stroke backspaces past the start of the
-  field, puts the cursor past its end, or autocorrects more characters than there are.
+**The keystrokes.** It's proved, with or without dots, that:
+- Replaying them shows every draft exactly, and in order. None backspaces past the start of the field,
+  puts the cursor past its end, or autocorrects more characters than there are.
 - Each message that's sent is exactly the last draft before its cue, so no slip goes out. Nothing is
   sent or received that wasn't cued.
 - Each cue falls on its frame, and each keystroke has a frame of its own, at no more than top speed.
-  A cued draft is finished on its frame, and a `start`'s frame has the next draft's first edit.
-- There's no stroke or cue for as long as a draft is held, so it stays in the field, exact and untouched.
-- A cue is refused if it's before the earliest frame, which the refusal names, and is made otherwise.
-  That's when the quickest of three faultless ways gets there from the cue before: the mood's own,
-  moving the cursor to each change, or retyping all that's between the changes. All three revise by
-  whole words, so a person who mends single letters could be quicker.
+  A cued draft is finished by its frame, and the first edit after a `start` is on the start's frame.
+- Nothing is typed, sent or received while a draft is held. For a cued draft, it's only tested that the
+  hold is as long as you asked.
+- A cue is refused just when it's before the earliest frame, which the refusal names. That's when the
+  typist would get there from the cue above with no mistakes, by the quickest of three ways: the mood's
+  own, moving the cursor to each change, or retyping all that's between the changes. All three revise
+  by whole words, so a person who mends single letters could be quicker.
 
-Only tested: reading the scene, writing the keystrokes as CSV, and that nothing crashes. Generated
-scenes are replayed from their logs. The proofs take the top speeds and the three ways from the program,
-so it's only tested that the speeds are those above, and that a cue isn't refused if there's time to
-backspace to the first change and retype, or to delete the draft and type the next afresh. Also only
-tested: that the edit on a `start`'s frame is a keystroke and never an autocorrection, where spare time
-goes, and that changing a cue or a hold leaves the log alone before the cue above it.
+Only tested:
+- The top speeds are those given above.
+- A cue isn't refused if there's time to backspace to the first change and retype, or to delete the
+  draft and type the next afresh.
+- The first edit after a `start` is a keystroke, and never an autocorrection.
+- Spare time goes where it's said to above.
+- Changing a cue or a hold leaves the log alone before the cue above it.
 
-**The dots.** It's proved that they're timed to begin N frames before their message, or else on the frame
-of the cue above or frame 0, and are only left out before a `receive 0`. They're placed after every stroke
-up to their frame, and before every later one. All that's proved of the keystrokes, such as the earliest
-frame, holds with dots too.
+**The dots.** It's proved that they begin N frames before their message, or if that's too early, on the
+frame of the cue above or frame 0. They're only left out before a `receive 0`. They come after every
+keystroke up to their frame, and before every later one.
 
-Only tested, on generated scenes: that their row is written there, that adding them changes no other row,
-and that they're on screen from that row until their message and at no other time. Their note is tested
-on examples.
+Only tested: that adding them changes no other row, and that they're on screen from their row until their
+message and at no other time.
 
-**Mistakes.** It's proved that when a slip is invented, its first character is another one, from a key
-that shares an edge with the one that was meant. It's also proved that when autocorrect is asked about
-a word, it gives a close word from the list and crosses that off, and passes only if no close word is
-left that would change it.
+**Mistakes.** It's proved that a slip begins on a key that shares an edge with the one that was meant.
+It's also proved that autocorrect picks a close word from the list and crosses it off, and only leaves a
+word alone if no close word is left that would change it.
 
-Only tested, on the logs of generated scenes: that any mistakes are made, where a layout's keys are, how
-case and accents are matched, that the typist asks about the right key and each whole word, and that a
-word stays crossed off for the whole scene.
+Only tested:
+- Mistakes are made at all, and the typist offers the right key for a slip and each whole word to
+  autocorrect.
+- The key or word that was picked is what appears in the field, with the right capitals.
+- A layout's keys are in their places, and keys and words match whatever their case or encoding.
+- A word stays crossed off for the whole scene.
 
-**The picture.** It's proved that wrapping loses no character, that each line is laid out inside its
-bubble or the field, and that those fit across the screen. Autocorrect's highlight is proved to lie
-within its line's text, in both directions, counting any spaces that end the line. That all goes by the
-program's own table of widths, and the SVG stretches each line to its width there.
+**The picture.** It's proved that each line is laid out inside its bubble or the field, and that those fit
+across the screen. Autocorrect's highlight is proved to stay within its line, in both directions, counting
+any spaces that end the line. That all goes by the program's own table of widths, and the SVG stretches
+each line to match.
 
-Only tested: that the picture agrees with the log, that a highlight is worked out from the same line
-and direction as the text that's drawn over it, and that the SVG draws what was laid out. For
-generated scenes, the lines, caret, pressed key, messages and dots of every frame are compared with the
-log before they're drawn. Chromium, if it's installed, then measures the example and the scenes in
-test/scenes, at every frame or, in a long scene, around each stroke. It reads the field, the caret's
-place and each bubble's words and side, and checks that text runs the right way and doesn't spill out,
-and that the dots are in their place and pulse. It also compares the table of widths with the font.
+Only tested: that the picture agrees with the log. That includes that every character is drawn, since the
+proof of wrapping only covers where the lines break, and that the highlight is on the swapped word.
+- For generated scenes, each frame's lines, caret, pressed key, messages and dots are compared with the
+  log before they're drawn.
+- Chromium, if it's installed, measures the example and the scenes in test/scenes, at every frame or, in
+  a long scene, around each keystroke. It reads the field, the caret's place and each bubble's words and
+  side. It checks that text runs the right way and doesn't spill out, that the dots are in their place
+  and pulse, and that the table of widths matches the font.
 
-**Files.** It's proved that nothing is saved after a refusal, or to a name that wasn't first checked
-against the scene's. The compiler checks that the command uses no clock and no luck but the seed's.
-Only tested: that the check of names sees through links, that a full disk leaves both files as they
-were, and that a seed repeats its files.
+**Files.** It's proved that nothing is saved until every cue has been made, and the output's name has
+passed a check that it isn't the scene's. The compiler checks that the command uses no clock and no luck
+but the seed's.
+
+Only tested: that the check recognizes the scene, by its own name or through a link, that a full disk
+leaves both files as they were, and that a seed repeats its files.
+
+## Limits of the picture
 
 A text's first letter sets its direction, so Hebrew and Arabic start at the right. Inside a stretch that
 runs the other way, such as an English word in Hebrew, the caret still moves in the text's direction.
+Autocorrect's highlight can land on the wrong word there, which is a bug (see REVIEWS.md).
 
 The phone has the widths of Helvetica or Arial for Europe's Latin letters, Greek and Russian. Others are
 estimates, so such a line may look stretched, and a caret in the middle of it may be a letter or more out.

@@ -1,9 +1,7 @@
 # Notes
 
 ## Open questions about the spec
-- Should the dots be able to begin before the cue above their `receive`, so as to run on through a `send`,
-  a `start` or a cued draft? Their row would then move whenever that `receive` is cued anew, against rule 9.
-  So for now they begin no earlier than that cue's frame, and the note says how many frames they got.
+None.
 
 ## Rules that must always hold
 1. Replaying the keystrokes shows every draft that I wrote, exactly and in order.

@@ -3,6 +3,8 @@
 import contextlib
 import os
 import pathlib
+import queue
+import re
 import socket
 import subprocess
 import threading
@@ -19,6 +21,19 @@ VISIBLE = """[...document.querySelectorAll('g')]
 
 # The time by the clock of the animation `first`, and what's visible then.
 SAMPLE = f"new Promise(requestAnimationFrame).then(() => [document.timeline.currentTime - first.startTime, {VISIBLE}])"
+
+# Holds up the first frame that has animations for a second, as a large picture does. `held` gives
+# the time of that frame.
+SLOW_TO_DRAW = """window.held = new Promise(function watch(done) {
+    requestAnimationFrame(time => {
+        if (document.getAnimations().length == 0) return watch(done);
+        while (performance.now() < time + 1000);
+        done(time);
+    });
+})"""
+
+START_TIMES = """Promise.all(document.getAnimations().map(each => each.ready))
+    .then(all => [...new Set(all.map(each => each.startTime))])"""
 
 
 def draw(scene):
@@ -91,6 +106,47 @@ def check_slow_server():
         check_playing(svg, url, 3000)
 
 
+def check_stalls(scene):
+    """Stalls the loading all through the file. Only a blank or frame 0 may show, and then all begins at once."""
+    path = draw(scene)
+    svg = path.read_bytes()
+    styles = [at for found in re.finditer(rb"<style>.*?</style>", svg, re.S) for at in (found.end() - 20, found.end())]
+    stalls = sorted({*styles, *(len(svg) * part // 8 for part in range(1, 8))})
+    with chromium.Tab() as tab:
+        tab.open("data:image/svg+xml,<svg xmlns='http://www.w3.org/2000/svg'/>")
+        blank = tab.screenshot()
+        tab.open_paused(path)
+        tab.seek(0)
+        first_frame = tab.screenshot()
+
+    pieces = queue.Queue()
+    with chromium.Tab() as tab, serving(iter(pieces.get, None)) as url:
+        for sent, stall in zip([0] + stalls, stalls):
+            pieces.put(svg[sent:stall])
+            if sent == 0:
+                tab.call("Page.navigate", url=url)
+            time.sleep(0.1)
+            picture = tab.screenshot()
+            has_all = svg[stall:].strip() == b"</svg>"
+            assert has_all or picture in (blank, first_frame), f"{scene.name} shows something after {stall} bytes"
+        pieces.put(svg[stalls[-1] :])
+        pieces.put(None)
+        tab.wait_for_load()
+        starts = tab.evaluate(START_TIMES)
+        assert len(starts) == 1, f"{scene.name} began at several times: {starts}"
+
+
+def check_opening_is_not_skipped():
+    with chromium.Tab() as tab:
+        tab.call("Page.addScriptToEvaluateOnNewDocument", source=SLOW_TO_DRAW)
+        tab.open(draw(quarrel(1)).as_uri())
+        held = tab.evaluate("held")
+        assert min(tab.evaluate(START_TIMES)) > held + 500, "the film began before it could be drawn"
+
+
 chromium.skip_if_missing()
 check_large_file()
 check_slow_server()
+for each in (EXAMPLE, HERE / "scenes" / "dots.scene", HERE / "scenes" / "crowded.scene"):
+    check_stalls(each)
+check_opening_is_not_skipped()

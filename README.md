@@ -7,7 +7,8 @@ autocorrections, and saves an animated SVG and a keystroke log.
     stet build -o tmp/hesitate
     tmp/hesitate examples/apology.scene --svg tmp/phone.svg --log tmp/keys.csv
 
-Open the SVG in a browser. It plays once, from frame 0. For another take, add `--seed 2`.
+Open the SVG in a browser. It's blank until all of it has loaded, and then plays once, from frame 0.
+For another take, add `--seed 2`.
 
 ## A scene
 
@@ -150,6 +151,9 @@ proof of wrapping only covers where the lines break, and that the highlight is o
   a long scene, around each keystroke. It reads the field, the caret's place and each bubble's words and
   side. It checks that text runs the right way and doesn't spill out, that the dots are in their place
   and pulse, and that the table of widths matches the font.
+- Chromium also lets the SVG play, from a large file and from a slow or stalling server. It checks that
+  nothing but a blank or frame 0 shows until then, that every part begins at one time, and that playing
+  shows what seeking does.
 
 **Files.** It's proved that nothing is saved until every cue has been made, and the output's name has
 passed a check that it isn't the scene's. The compiler checks that the command uses no clock and no luck

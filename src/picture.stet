@@ -11,6 +11,12 @@ import ./typeset { Direction }
 const style: Html = embed "style.html"
 const pulse_style: Html = embed "pulse.html"
 
+// An animation's clock starts when its rule first applies, which would be as its part of the file
+// arrives. So each rule needs `--loaded`, and the phone is hidden, until this ends the file.
+// `begin` can't be seen, but Chromium starts a fade only once the picture is drawn, and the others
+// wait for it. Without it, a large film would skip its opening.
+const play_style: Html = embed "play.html"
+
 const screen_width = 390
 const header_bottom = 124
 const font_size = 17
@@ -50,10 +56,12 @@ pub fn draw(scene: Scene, film: Film) -> Text {
     <title>{scene.contact}</title>
     {styles}<defs>
     {shapes}</defs>
+    <g class="phone">
     <rect width="390" height="844" fill="#000"/>
     {keypad.draw(scene.layout)}
     {sprites}{header(scene)}
-    </svg>
+    </g>
+    {play_style}</svg>
 
     """
   svg.xml()

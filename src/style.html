@@ -1,9 +1,10 @@
 <style>
 text { font-family: Helvetica, Arial, "Liberation Sans", sans-serif; font-kerning: none; white-space: pre }
-.during { animation: show var(--for) var(--at) }
-.from { animation: hide var(--at) }
-.settle { animation: settle 200ms var(--at) ease-out }
-.blink { animation: blink 1s var(--at) step-end var(--times) }
+.phone { visibility: hidden }
+.during { animation: show var(--for) var(--at) var(--loaded) }
+.from { animation: hide var(--at) var(--loaded) }
+.settle { animation: settle 200ms var(--at) ease-out var(--loaded) }
+.blink { animation: blink 1s var(--at) step-end var(--times) var(--loaded) }
 @keyframes show { from, to { visibility: visible } }
 @keyframes hide { from, to { visibility: hidden } }
 @keyframes settle { from { transform: translateY(20px) } }

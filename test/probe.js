@@ -45,13 +45,13 @@ for (const animation of animations) animation.pause();
 const frames = TIMES.map(time => {
   for (const animation of animations) animation.currentTime = time;
   return {
-    fields: visible(':root > g > rect[stroke]').map(field => box(field)),
-    lines: visible(':root > g > text[textLength]:not([text-anchor="middle"])').map(text => line(text)),
+    fields: visible('.phone > g > rect[stroke]').map(field => box(field)),
+    lines: visible('.phone > g > text[textLength]:not([text-anchor="middle"])').map(text => line(text)),
     carets: visible('rect[width="2"]').map(caret),
     bubbles: visible('use').map(bubble),
     dots: visible('.dots').map(dots),
-    suggestions: visible(':root > g > rect[width="162"]').map(suggestion),
+    suggestions: visible('.phone > g > rect[width="162"]').map(suggestion),
   };
 });
-const labels = all(':root > text').map(text => line(text));
+const labels = all('.phone > text').map(text => line(text));
 root.textContent = JSON.stringify({ frames, labels });

@@ -191,3 +191,39 @@ test "a start with nothing to type is a mistake in the scene" with scenarios {
       == failure(2, "line 3: a start has to be followed by a draft that changes the field's text")
   })
 }
+
+test "a timecode in place of a frame is refused, and nothing is saved" with scenarios {
+  with_tool(() => {
+    (text, line) = each(
+      ("receive 00:00:10:00: Where were you?\n", 1),
+      ("receive 0: Well?\n# one hour and ten seconds in\ndraft 01:00:10;00: I'm sorry\n", 3),
+      ("receive 0: When?\ndots for 24\nreceive 100:10:30 tonight?\n", 3),
+    )
+    write_file("in", text)
+    expect run_command("in --svg a.svg --log a.csv") == failure(
+      2,
+      "line {line}: a cue is a frame number, not a timecode. "
+        + "A text which begins with a digit needs a space before it",
+    )
+    expect read_file("a.csv") is none and read_file("a.svg") is none
+  })
+}
+
+test "a text may begin with a digit after a space, or in a draft with no cue" with scenarios {
+  with_tool(() => {
+    write_file(
+      "in",
+      "fps: 25\nreceive 100: 10:30 tonight?\nreceive 125:Or 11:00?\ndraft:9\nsend 136\n",
+    )
+    expect run_command("in --svg a.svg --log a.csv").exit_code == 0
+    expect read_file("a.csv") == """
+      frame,seconds,event,text,number,reason
+      100,4.000,receive,10:30 tonight?,,script
+      125,5.000,receive,Or 11:00?,,script
+      131,5.240,key,9,,script
+      132,5.280,draft,9,,script
+      136,5.440,send,9,,script
+
+      """
+  })
+}

@@ -130,6 +130,38 @@ test "the dots last a number of frames" {
     == "1: the dots are written as `dots for 48`"
 }
 
+test "no line takes a timecode for a number of frames" (hours: u8, rest: [u8; 3], has_text: Bool) {
+  [minutes, seconds, frames] =
+    rest.map(part => Int(part).zero_pad(2)) else panic("expected three parts")
+  tail = each("", ":{seconds}", ":{seconds}:{frames}", ":{seconds};{frames}", ":{seconds}.{frames}")
+  word = each("receive", "draft", "send", "start", "end", "hold for", "dots for")
+  line = "{word} {Int(hours).zero_pad(2)}:{minutes}{tail}{if has_text { ": Well?" } else { "" }}"
+  expect problem("draft: a\n{line}\nreceive 999: b").starts_with("2: ")
+}
+
+test "a cue's text is read as it's written, unless a digit comes directly after the colon" (
+  frame: Frame,
+  digits: u8,
+) {
+  head = "{each("receive", "draft")} {frame}{each("", " ")}:"
+  text = each("{digits}", "{digits}:30 tonight?", "at {digits}:30", ":{digits}", "٣ أيام")
+  gap = each("", " ", "\u{a0}")
+  line = "{head}{gap}{text}"
+  if gap.is_empty() and "0123456789".has(text[0]) {
+    expect problem(line).starts_with("1: a cue is a frame number")
+    return
+  }
+
+  [passage] = parse(line).passages else panic("expected one passage")
+  expect passage.frame == frame
+  expect passage.cue == :receive(glyphs_of(text)) or passage.drafts[0].glyphs == glyphs_of(text)
+}
+
+test "a timecode is named as the mistake, though its hours come before the cue above" {
+  expect problem("receive 240: a\n{each("receive", "draft")} 00:00:20:00: b")
+    .starts_with("2: a cue is a frame number")
+}
+
 test "a mistake in the scene is reported with its line" {
   expect problem("") == "1: the scene has no drafts or cues"
   expect problem("draft: a\n# b").starts_with("1: this draft needs a cue")

@@ -19,6 +19,7 @@ None.
 10. The dots are on screen from their row's frame until their message arrives, and at no other time.
 11. Adding dots to a scene changes none of the log's other rows.
 12. The picture and the log agree when the SVG simply plays, and not only when I seek to a frame.
+13. A timecode is never taken for a frame and some text.
 
 ## Other rules that a user would notice
 - Spaces at either end of a draft or a message are dropped. Tabs, line breaks, other control

@@ -51,6 +51,10 @@ The lines with a FRAME are the cues, and each has to be later than the one befor
 settings may stand between a `start` or a `hold for` and its draft, or a `dots for` and its `receive`.
 Changing a cue's frame or a hold changes no row of the log before the cue above it.
 
+A FRAME is a number, never a timecode. So a `receive` or a cued draft is refused if a digit from 0 to 9
+comes directly after the colon that follows its frame. A text that begins with a digit needs a space
+before it, as in `receive 100: 10:30 tonight?`.
+
 The dots pulse in a small grey bubble below the last message, and the conversation moves up to make
 room. The typist takes no notice, so they may appear in the middle of a word or during a hold, and they
 make no cue late. They can't begin before frame 0, or before the cue above their `receive`, where they'd

@@ -104,6 +104,12 @@ fn Parser.read_line(edit self, line: Str) {
   }
 
   match (unicode.words(head), value) {
+    (["draft" | "receive", _], _) if rest?.get(0)?.is_digit() == true => {
+      fail @error(
+        "a cue is a frame number, not a timecode. "
+          + "A text which begins with a digit needs a space before it"
+      )
+    }
     (["draft"], some(text)) => @add_draft(text)
     (["draft", frame], some(text)) => {
       @add_draft(text)

@@ -8,6 +8,8 @@ import subprocess
 import sys
 import tempfile
 
+BLANK = "data:image/svg+xml,<svg xmlns='http://www.w3.org/2000/svg'/>"
+
 
 def skip_if_missing():
     if not shutil.which("chromium"):
@@ -77,5 +79,5 @@ class Tab:
     def seek(self, ms):
         self.evaluate(f"paused.forEach(each => each.currentTime = {ms})")
 
-    def screenshot(self):
-        return base64.b64decode(self.call("Page.captureScreenshot")["data"])
+    def screenshot(self, **options):
+        return base64.b64decode(self.call("Page.captureScreenshot", **options)["data"])

@@ -113,7 +113,7 @@ def check_stalls(scene):
     styles = [at for found in re.finditer(rb"<style>.*?</style>", svg, re.S) for at in (found.end() - 20, found.end())]
     stalls = sorted({*styles, *(len(svg) * part // 8 for part in range(1, 8))})
     with chromium.Tab() as tab:
-        tab.open("data:image/svg+xml,<svg xmlns='http://www.w3.org/2000/svg'/>")
+        tab.open(chromium.BLANK)
         blank = tab.screenshot()
         tab.open_paused(path)
         tab.seek(0)

@@ -20,6 +20,7 @@ None.
 11. Adding dots to a scene changes none of the log's other rows.
 12. The picture and the log agree when the SVG simply plays, and not only when I seek to a frame.
 13. A timecode is never taken for a frame and some text.
+14. Nothing is drawn outside the phone's screen, in a window of any shape.
 
 ## Other rules that a user would notice
 - Spaces at either end of a draft or a message are dropped. Tabs, line breaks, other control

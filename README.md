@@ -158,6 +158,7 @@ proof of wrapping only covers where the lines break, and that the highlight is o
 - Chromium also lets the SVG play, from a large file and from a slow or stalling server. It checks that
   nothing but a blank or frame 0 shows until then, that every part begins at one time, and that playing
   shows what seeking does.
+- In tall and wide windows, it checks that nothing is drawn outside the phone's screen.
 
 **Files.** It's proved that nothing is saved until every cue has been made, and the output's name has
 passed a check that it isn't the scene's. The compiler checks that the command uses no clock and no luck

@@ -55,8 +55,9 @@ pub fn draw(scene: Scene, film: Film) -> Text {
     <svg xmlns="http://www.w3.org/2000/svg" viewBox="0 0 390 844" font-size="{font_size}" fill="#fff" xml:space="preserve">
     <title>{scene.contact}</title>
     {styles}<defs>
+    <clipPath id="screen"><rect width="390" height="844"/></clipPath>
     {shapes}</defs>
-    <g class="phone">
+    <g class="phone" clip-path="url(#screen)">
     <rect width="390" height="844" fill="#000"/>
     {keypad.draw(scene.layout)}
     {sprites}{header(scene)}

@@ -44,6 +44,15 @@ test "a bubble has all of its message, but for spaces that end a line" (
   expect rest.is_empty()
 }
 
+test "a bubble's Hindi and Korean words stay whole" {
+  message = each(
+    "मुझे बहुत अफ़सोस है कि मैं कल रात तुम्हारे कार्यक्रम में नहीं आ सका",
+    "미안해 어제 밤에 못 가서 정말 미안해 다음에는 꼭 갈게 약속할게 정말로",
+  )
+  (_, lines) = lay_out(Message { glyphs: glyphs_of(message), is_sent: false, frame: 0 })
+  expect lines.size > 1 and lines.map(line => line.text).join(" ") == message
+}
+
 test "any text that a scene may hold can be typed and drawn" (texts: [Text; 2]) {
   // A line break would end the text, and start another line of the scene.
   (first, second) = (texts[0].replace("\n", " "), texts[1].replace("\n", " "))

@@ -72,6 +72,10 @@ None.
 - In a layout, a sign such as a Thai or Hindi vowel is a key of its own, but no slip lands on it. A letter
   and its signs are typed as one keystroke.
 - On a layout with ı, I is the capital of that key and İ of i. Autocorrect always pairs I with i.
+- In a script that's written with spaces, Korean included, a word is split only if it's too long for a line
+  of its own. Here a word runs from space to space, with any marks or hyphens, and a no-break space doesn't
+  end it. A line may also end after a Chinese or Japanese character, an emoji, or a broad syllable of a
+  script without spaces, such as Thai.
 - The field shows five lines, and then scrolls. A long contact name is cut short, and a long word
   above the keys is cut short or squeezed.
 - No font is embedded, so Arabic, Hebrew, Thai and other scripts have estimated widths.

@@ -147,6 +147,10 @@ across the screen. Autocorrect's highlight is proved to stay within its line, in
 any spaces that end the line. That all goes by the program's own table of widths, and the SVG stretches
 each line to match.
 
+It's also proved that a line ends at one of the places where it may, unless it has none and is full.
+Finding those places is only tested: they're after spaces, and never inside a word of a script that's
+written with spaces.
+
 Only tested: that the picture agrees with the log. That includes that every character is drawn, since the
 proof of wrapping only covers where the lines break, and that the highlight is on the swapped word.
 - For generated scenes, each frame's lines, caret, pressed key, messages and dots are compared with the

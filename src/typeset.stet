@@ -122,14 +122,39 @@ pub fn Direction.left_of(self, offset: Int, width: Int, room: Int) -> Int {
 }
 
 // All that wrapping needs to know about a glyph.
-pub data Metric { width: Width, is_space: Bool, is_wide: Bool }
+pub data Metric { width: Width, is_space: Bool, may_end_line: Bool }
 
 pub fn measure(glyphs: [Glyph]) -> List<Metric> {
   glyphs.map(glyph => Metric {
     width: width_of(glyph),
     is_space: glyph == " ",
-    is_wide: glyph.size > 1 and unicode.display_width(glyph) > 1,
+    may_end_line: may_end_line(glyph),
   })
+}
+
+// A line may end after a space, or after a wide glyph such as a Chinese character or an emoji. A
+// syllable of Hindi or Korean is wide too, but belongs to its word.
+fn may_end_line(glyph: Str) -> Bool {
+  if glyph.size == 1 { return glyph == " " }
+  if glyph.chars.any(is_breaking_space) { return true }
+  unicode.display_width(glyph) > 1 and not glyph.chars.any(is_written_with_spaces)
+}
+
+fn is_breaking_space(char: Char) -> Bool {
+  char.is_space() and char is not '\u{a0}' | '\u{2007}' | '\u{202f}'
+}
+
+fn is_written_with_spaces(char: Char) -> Bool {
+  match unicode.script(char) {
+    :common | :inherited | :unknown => false  // emoji, marks and punctuation
+    :han | :hiragana | :katakana | :bopomofo | :yi | :tangut | :nushu | :khitan_small_script =>
+      false
+    :thai | :lao | :khmer | :myanmar | :tibetan | :javanese | :balinese | :batak | :buginese =>
+      false
+    :tai_le | :new_tai_lue | :tai_tham | :tai_viet | :ahom => false
+    :latin => unicode.char_width(char) < 2  // Chinese and Japanese have full-width forms of A to Z.
+    else => true
+  }
 }
 
 pub fn total_width(glyphs: [Metric]) -> Int { glyphs.sum(glyph => Int(glyph.width)) }
@@ -153,6 +178,11 @@ pub fn wrap(glyphs: [Metric], limit: Int) -> List<Line> {
       and total_width(glyphs[line.start..line.end]) <= limit + space
   }
 
+  // A word is only split if it has a line to itself, and is still too long.
+  claim every line in result {
+    line.end == glyphs.size or is_fair_break(glyphs, line, limit)
+  }
+
   var lines = List<Line>(), start = 0
   loop {
     decreases glyphs.size - start
@@ -164,15 +194,29 @@ pub fn wrap(glyphs: [Metric], limit: Int) -> List<Line> {
   }
 }
 
-// Breaks after a space or a wide glyph if there is one, and otherwise inside the word.
+// The line ends where one may, or else it has no such place, and no room for the next glyph.
+spec fn is_fair_break(glyphs: [Metric], line: Line, limit: Int) -> Bool {
+  line.start < line.end < glyphs.size
+    and (glyphs[line.end - 1].may_end_line
+      or (total_width(glyphs[line.start..line.end + 1]) > limit
+        and every at in line.start..line.end { not glyphs[at].may_end_line }))
+}
+
+// Breaks after the last glyph that may end the line if there is one, and otherwise inside the word.
 fn end_of_line(glyphs: [Metric], start: Size, limit: Int) -> Size {
   require start <= glyphs.size, limit >= widest
   claim start <= result <= glyphs.size and total_width(glyphs[start..result]) <= limit + space
   claim result > start or start == glyphs.size
+  claim result == glyphs.size or is_fair_break(glyphs, Line { start, end: result }, limit)
 
   var width = 0, last_break = start
   for at in start..glyphs.size {
     invariant width == total_width(glyphs[start..at]) and width <= limit + space
+    invariant if last_break > start {
+      glyphs[last_break - 1].may_end_line
+    } else {
+      every earlier in start..at { not glyphs[earlier].may_end_line }
+    }
 
     glyph = glyphs[at]
     width += glyph.width
@@ -181,7 +225,7 @@ fn end_of_line(glyphs: [Metric], start: Size, limit: Int) -> Size {
       return if last_break > start { last_break } else { at }
     }
 
-    if glyph.is_space or glyph.is_wide { last_break = at + 1 }
+    if glyph.may_end_line { last_break = at + 1 }
   }
 
   glyphs.size

@@ -237,3 +237,13 @@ test "a highlight is behind the text that's drawn on its row, whichever way that
     }
   }
 }
+
+test "a swapped word that runs against the text doesn't put a highlight behind other words" {
+  (listed, draft, frame, shown) = each(
+    ("worry", "שלום I am sorry", 327, "שלום I am worry"),
+    ("חלום", "She said תודה רבה שלום", 385, "She said תודה רבה חלום"),
+  )
+  shot = film(takes_of("words: {listed}\ndraft: {draft}\nsend 600", 1), Rate.standard())
+  expect shot.text_at(frame) == shown and shot.at(frame).has(:suggestion(listed, true))
+  expect not shot.spans.any(span => span.sprite is :highlight(_, _, _))
+}

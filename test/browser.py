@@ -6,6 +6,7 @@ import dataclasses
 import json
 import os
 import pathlib
+import random
 import re
 import shutil
 import subprocess
@@ -36,6 +37,7 @@ class State:
     cursor: int
     messages: list
     has_dots: bool = False
+    swapped: range = range(0)  # where autocorrect's word is in `field`, until it's noticed
 
 
 def replay(rows):
@@ -55,7 +57,10 @@ def replay(rows):
         elif event == "receive":
             messages = messages + [("receive", row["text"])]
         has_dots = event == "dots" or (states[-1].has_dots and event != "receive")
-        states.append(State(int(row["frame"]), event, field, cursor, messages, has_dots))
+        swapped = states[-1].swapped if row["reason"] == "autocorrect" or event == "dots" else range(0)
+        if event == "autocorrect":
+            swapped = range(start, cursor)
+        states.append(State(int(row["frame"]), event, field, cursor, messages, has_dots, swapped))
     return states
 
 
@@ -107,8 +112,12 @@ def direction_of(text):
     return next((1 if each == "L" else -1 for each in classes if each in ("L", "R", "AL")), 1)
 
 
+def units(text):
+    return len(text.encode("utf-16-le")) // 2
+
+
 def edge_at(line, start):
-    return line["edges"][len(start.encode("utf-16-le")) // 2]
+    return line["edges"][units(start)]
 
 
 def check_order(rows, text):
@@ -139,6 +148,47 @@ def is_caret_after(typed, line, caret, direction):
     return edge == min(line["edges"], key=lambda other: abs(caret["left"] - other))
 
 
+def runs_against(word, before, direction):
+    """Whether any of a word is in a stretch that runs against its text. `before` is its line up to there."""
+    last = direction
+    for at, each in enumerate(before + word):
+        kind = unicodedata.bidirectional(each)
+        last = {"L": 1, "R": -1, "AL": -1}.get(kind, last)
+        if at >= len(before) and (last != direction and each.isalnum() or kind == "EN" and direction == -1):
+            return True
+    return False
+
+
+def check_highlight(box, line, start, end, direction):
+    """Sees that a highlight is behind the line's text from `start` up to `end`."""
+    ink = line["text"]
+    spans = [(edge_at(line, ink[:at]), line["ends"][units(ink[:at])]) for at in range(len(ink))]
+    left, right = min(map(min, spans[start:end])), max(map(max, spans[start:end]))
+    problem = f"the highlight isn't behind {ink[start:end]!r} in {ink!r}"
+    if ink.isascii():
+        assert abs(box["left"] - left) < 1 and abs(box["right"] - right) < 1, problem
+    # Other letters' widths may be estimates, so this asks that it's centred on the word, and that the
+    # word has on each side just the text that the highlight leaves room for.
+    assert left < (box["left"] + box["right"]) / 2 < right, problem
+    assert all(direction * (sum(span) - left - right) < 0 for span in spans[:start]), problem
+    assert all(direction * (sum(span) - left - right) > 0 for span in spans[end:]), problem
+
+
+def check_highlights(seen, state, rows, starts):
+    """Sees that only the swapped word is highlighted, and that it is unless it runs against the text."""
+    [field], text = seen["fields"], "".join(state.field)
+    first, last = (len("".join(state.field[:at])) for at in (state.swapped.start, state.swapped.stop))
+    for row, line in enumerate(rows):
+        boxes = [box for box in seen["highlights"] if row_at(field, box) == row]
+        ink = line["text"] if line else ""
+        start, end = max(first - starts[row], 0), min(last - starts[row], len(ink))
+        assert len(boxes) <= (start < end), f"{ink!r} has a stray highlight"
+        if boxes:
+            check_highlight(boxes[0], line, start, end, direction_of(text))
+        elif start < end:
+            assert runs_against(ink[start:end], ink[:start], direction_of(text)), f"{ink!r} has no highlight"
+
+
 def check_field(seen, state):
     [field], [caret] = seen["fields"], seen["carets"]
     assert is_inside(field, {**SCREEN, "top": BELOW_HEADER, "bottom": ABOVE_KEYS}) and is_inside(caret, field)
@@ -153,11 +203,14 @@ def check_field(seen, state):
     ]
     assert matches, f"the field has {[line and line['text'] for line in rows]}, but the log has {text!r}"
     check_order(rows, text)
-    assert any(
-        starts[row] <= cursor <= starts[row + 1]
-        and is_caret_after(text[starts[row] : cursor], rows[row], caret, direction_of(text))
+    matches = [
+        starts
         for starts in matches
-    ), f"the caret is at {caret}, but the log has it after {text[:cursor]!r}"
+        if starts[row] <= cursor <= starts[row + 1]
+        and is_caret_after(text[starts[row] : cursor], rows[row], caret, direction_of(text))
+    ]
+    assert matches, f"the caret is at {caret}, but the log has it after {text[:cursor]!r}"
+    check_highlights(seen, state, rows, matches[0])
 
 
 def check_bubbles(seen, state):
@@ -232,10 +285,41 @@ def check_widths():
     assert not wrong, f"{len(wrong)} characters have the wrong width: {' '.join(wrong)}"
 
 
-def check(scene):
+def draw_and_replay(scene):
     draw(scene)
     with open("keys.csv", encoding="utf-8", newline="") as log:
-        states = replay(csv.DictReader(log))
+        return replay(csv.DictReader(log))
+
+
+def check_swaps(seed):
+    """Has words swapped among others of both directions, numbers and marks, at the end and in the middle."""
+    rng = random.Random(seed)
+    alphabets = ["abdehilmnorst", "אבדהולמנעקרשת", "ابتحدرسعلمنهي", "0123456789"]
+
+    def word(size):
+        parts = rng.choices(alphabets, k=2) if rng.random() < 0.2 else [rng.choice(alphabets)] * 2
+        return "".join(rng.choice(parts[2 * at // size]) for at in range(size))
+
+    def phrase():
+        gaps = [" "] * 6 + [", ", ": ", "-", ".", "% ", "؟ ", " 😢 "]
+        return "".join(word(rng.randint(1, 4)) + rng.choice(gaps) for _ in range(rng.randint(0, 5)))
+
+    scene = pathlib.Path("swaps.scene")
+    with scene.open("w", encoding="utf-8") as file:
+        for at in range(1, 101):
+            before, listed, after = phrase(), word(rng.randint(4, 6)), rng.choice(["", " " + phrase()])
+            typed = listed[0] + listed[2:]
+            print(f"words: {listed}\ndraft: {before}{after}\ndraft: {before}{typed}{after}\nsend {at}000", file=file)
+    states = [state for state in draw_and_replay(scene) if state.swapped]
+    assert len(states) >= 100
+    for state, seen in zip(states, probe([state.frame * 1000 / 24 for state in states])["frames"], strict=True):
+        rows = rows_of(seen["fields"][0], seen["lines"])
+        text = "".join(state.field)
+        check_highlights(seen, state, rows, next(each for each in readings(rows, text, 0) if each[-1] == len(text)))
+
+
+def check(scene):
+    states = draw_and_replay(scene)
 
     # A long scene is only looked at around each stroke.
     changes = [state.frame for state in states]
@@ -270,5 +354,6 @@ if not shutil.which("chromium"):
     sys.exit(0)
 
 check_widths()
+check_swaps(1)
 for each in SCENES:
     check(each)

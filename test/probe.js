@@ -12,15 +12,16 @@ function box(element, down = 0) {
   return { left: x, right: x + width, top: y + down, bottom: y + height + down };
 }
 
-// `edges` has where each UTF-16 unit starts, and then where the last ends. `sides` has the
-// line's two outer edges, which needn't be among those if it has words of both directions.
+// `edges` has where each UTF-16 unit starts, and then where the last ends, and `ends` where each
+// does. `sides` has the line's two outer edges, which needn't be among `edges` if it has words of
+// both directions.
 function line(text, down = 0) {
   const size = text.getNumberOfChars();
   const edges = Array.from({ length: size }, (_, at) => text.getStartPositionOfChar(at).x);
   if (size > 0) edges.push(text.getEndPositionOfChar(size - 1).x);
   const ends = Array.from({ length: size }, (_, at) => text.getEndPositionOfChar(at).x);
   const sides = [Math.min(...edges, ...ends), Math.max(...edges, ...ends)];
-  return { text: text.textContent, edges, sides, ...box(text, down) };
+  return { text: text.textContent, edges, ends, sides, ...box(text, down) };
 }
 
 function bubble(use) {
@@ -47,6 +48,7 @@ const frames = TIMES.map(time => {
   return {
     fields: visible('.phone > g > rect[stroke]').map(field => box(field)),
     lines: visible('.phone > g > text[textLength]:not([text-anchor="middle"])').map(text => line(text)),
+    highlights: visible('rect[opacity=".55"]').map(highlight => box(highlight)),
     carets: visible('rect[width="2"]').map(caret),
     bubbles: visible('use').map(bubble),
     dots: visible('.dots').map(dots),

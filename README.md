@@ -158,7 +158,8 @@ proof of wrapping only covers where the lines break, and that the highlight is o
 - Chromium, if it's installed, measures the example and the scenes in test/scenes, at every frame or, in
   a long scene, around each keystroke. It reads the field, the caret's place and each bubble's words and
   side. It checks that text runs the right way and doesn't spill out, that the dots are in their place
-  and pulse, and that the table of widths matches the font.
+  and pulse, and that the table of widths matches the font. It measures the highlight against the swapped
+  word, there and in generated drafts of both directions.
 - Chromium also lets the SVG play, from a large file and from a slow or stalling server. It checks that
   nothing but a blank or frame 0 shows until then, that every part begins at one time, and that playing
   shows what seeking does.
@@ -175,8 +176,9 @@ leaves both files as they were, and that a seed repeats its files.
 
 A text's first letter sets its direction, so Hebrew and Arabic start at the right. Inside a stretch that
 runs the other way, such as an English word in Hebrew, the caret still moves in the text's direction.
-Autocorrect's highlight can land on the wrong word there, which is a bug (see REVIEWS.md).
+A word that autocorrect swaps there gets no highlight, and is only marked above the keys. That goes for
+any word with a digit in a leftward text, and for a number just after a Hebrew or Arabic word in another.
 
 The phone has the widths of Helvetica or Arial for Europe's Latin letters, Greek and Russian. Others are
-estimates, so such a line may look stretched, and a caret in the middle of it may be a letter or more out.
+estimates, so such a line may look stretched, and a caret or a highlight in it may be a letter or more out.
 So may one in another font.

@@ -153,7 +153,8 @@ fn Phone.sprites(edit self) -> List<Sprite> {
     invariant every sprite in sprites { is_in_field(sprite, rows) }
 
     (line, row) = (lines[at], @top_line + rows - 1 - at)
-    if @swapped is some(word) and highlight(metrics, word, line, row, direction) is some(found) {
+    if @swapped is some(word)
+        and highlight(glyphs, metrics, word, line, row, direction) is some(found) {
       sprites.push(found)
     }
 
@@ -177,8 +178,16 @@ fn Phone.sprites(edit self) -> List<Sprite> {
   sprites
 }
 
-// Covers the part of `word` that's on `line`.
-fn highlight(metrics: [Metric], word: Line, line: Line, row: Int, direction: Direction) -> Sprite? {
+// Covers the part of `word` that's on `line`, unless that runs against the text, when its place
+// isn't known.
+fn highlight(
+  glyphs: [Glyph],
+  metrics: [Metric],
+  word: Line,
+  line: Line,
+  row: Int,
+  direction: Direction,
+) -> Sprite? {
   require line.start <= line.end <= metrics.size
 
   // It lies within the line's text, which starts at the field's left or at its right.
@@ -192,6 +201,7 @@ fn highlight(metrics: [Metric], word: Line, line: Line, row: Int, direction: Dir
 
   (start, end) = (max(word.start, line.start), min(word.end, line.end))
   if start >= end { return none }
+  if typeset.runs_against(direction, glyphs[line.start..start], glyphs[start..end]) { return none }
   (offset, width) = (total_width(metrics[line.start..start]), total_width(metrics[start..end]))
   :highlight(row, direction.left_of(offset, width, reach), width)
 }

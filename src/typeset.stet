@@ -107,10 +107,29 @@ pub fn direction_of(glyphs: [Glyph]) -> Direction {
   :left_to_right
 }
 
+// Whether any of `word` is in a stretch that runs against `direction`, and so isn't drawn in the
+// order of typing. `before` is its line up to there. A number runs to the right, but belongs to any
+// leftward stretch that it follows.
+pub fn runs_against(direction: Direction, before: [Glyph], word: [Glyph]) -> Bool {
+  is_leftward = direction is :right_to_left
+  var follows_leftward = false
+  for at, glyph in before + word {
+    (char, _) = glyph.bytes.decode_char(0) else panic("a glyph isn't empty")
+    if unicode.is_digit(char) {
+      if at >= before.size and (is_leftward or follows_leftward) { return true }
+    } else if unicode.is_letter(char) or is_right_to_left(char) {
+      follows_leftward = is_right_to_left(char)
+      if at >= before.size and follows_leftward != is_leftward { return true }
+    }
+  }
+
+  false
+}
+
 // These are the blocks that Unicode keeps for Hebrew, Arabic and other such scripts.
-fn is_right_to_left(letter: Char) -> Bool {
-  letter is '\u{590}'..='\u{8ff}' | '\u{fb1d}'..='\u{fdff}' | '\u{fe70}'..='\u{feff}'
-    or letter is '\u{10800}'..='\u{10fff}' | '\u{1e800}'..='\u{1efff}'
+fn is_right_to_left(char: Char) -> Bool {
+  char is '\u{590}'..='\u{8ff}' | '\u{fb1d}'..='\u{fdff}' | '\u{fe70}'..='\u{feff}'
+    or char is '\u{10800}'..='\u{10fff}' | '\u{1e800}'..='\u{1efff}'
 }
 
 // The left of something `width` wide that's `offset` from the start of a line with so much `room`.

@@ -103,3 +103,18 @@ test "any text wraps, with no empty lines" (text: Text) {
   lines = wrapped(text)
   expect lines.join("") == text and (text.is_empty() or not lines.has(""))
 }
+
+test "a word runs against its text by its own letters, and a number by what it follows" {
+  (direction, before, word, is_against): (Direction, Str, Str, Bool) = each(
+    (:left_to_right, "She said שלום ", "worry", false),
+    (:left_to_right, "She said ", "חלום", true),
+    (:left_to_right, "She said שלום to ", "2025", false),
+    (:left_to_right, "", "2025", false),
+    (:left_to_right, "She said שלום, ", "2nite", true),
+    (:left_to_right, "She said שלום ", "b4", false),
+    (:right_to_left, "שלום I am ", "מצטבר", false),
+    (:right_to_left, "שלום ", "worry", true),
+    (:right_to_left, "שלום 1,", "000", true),
+  )
+  expect runs_against(direction, glyphs_of(before), glyphs_of(word)) == is_against
+}

@@ -108,7 +108,7 @@ def readings(rows, text, start):
 
 def direction_of(text):
     """1 if the text reads to the right, and -1 if to the left. As on a phone, its first letter decides."""
-    classes = (unicodedata.bidirectional(each) for each in text)
+    classes = (unicodedata.bidirectional(each) for each in text if each.isalpha())
     return next((1 if each == "L" else -1 for each in classes if each in ("L", "R", "AL")), 1)
 
 
@@ -306,12 +306,12 @@ def check_swaps(seed):
 
     scene = pathlib.Path("swaps.scene")
     with scene.open("w", encoding="utf-8") as file:
-        for at in range(1, 101):
+        for at in range(1, 26):
             before, listed, after = phrase(), word(rng.randint(4, 6)), rng.choice(["", " " + phrase()])
             typed = listed[0] + listed[2:]
             print(f"words: {listed}\ndraft: {before}{after}\ndraft: {before}{typed}{after}\nsend {at}000", file=file)
     states = [state for state in draw_and_replay(scene) if state.swapped]
-    assert len(states) >= 100
+    assert len(states) >= 25
     for state, seen in zip(states, probe([state.frame * 1000 / 24 for state in states])["frames"], strict=True):
         rows = rows_of(seen["fields"][0], seen["lines"])
         text = "".join(state.field)
@@ -354,6 +354,7 @@ if not shutil.which("chromium"):
     sys.exit(0)
 
 check_widths()
-check_swaps(1)
+for each in range(4):
+    check_swaps(each)
 for each in SCENES:
     check(each)

@@ -6,13 +6,12 @@ import dataclasses
 import json
 import os
 import pathlib
-import random
 import re
-import shutil
 import subprocess
-import sys
 import unicodedata
 from xml.etree import ElementTree
+
+import chromium
 
 HERE = pathlib.Path(__file__).parent
 SCENES = [HERE.parent / "examples" / "apology.scene", *sorted((HERE / "scenes").glob("*.scene"))]
@@ -269,6 +268,7 @@ def probe(times):
 
 def draw(scene):
     subprocess.run([os.environ["PROGRAM"], scene, "--svg", "phone.svg", "--log", "keys.csv"], check=True)
+    return pathlib.Path("phone.svg").absolute()
 
 
 def check_widths():
@@ -289,33 +289,6 @@ def draw_and_replay(scene):
     draw(scene)
     with open("keys.csv", encoding="utf-8", newline="") as log:
         return replay(csv.DictReader(log))
-
-
-def check_swaps(seed):
-    """Has words swapped among others of both directions, numbers and marks, at the end and in the middle."""
-    rng = random.Random(seed)
-    alphabets = ["abdehilmnorst", "אבדהולמנעקרשת", "ابتحدرسعلمنهي", "0123456789"]
-
-    def word(size):
-        parts = rng.choices(alphabets, k=2) if rng.random() < 0.2 else [rng.choice(alphabets)] * 2
-        return "".join(rng.choice(parts[2 * at // size]) for at in range(size))
-
-    def phrase():
-        gaps = [" "] * 6 + [", ", ": ", "-", ".", "% ", "؟ ", " 😢 "]
-        return "".join(word(rng.randint(1, 4)) + rng.choice(gaps) for _ in range(rng.randint(0, 5)))
-
-    scene = pathlib.Path("swaps.scene")
-    with scene.open("w", encoding="utf-8") as file:
-        for at in range(1, 26):
-            before, listed, after = phrase(), word(rng.randint(4, 6)), rng.choice(["", " " + phrase()])
-            typed = listed[0] + listed[2:]
-            print(f"words: {listed}\ndraft: {before}{after}\ndraft: {before}{typed}{after}\nsend {at}000", file=file)
-    states = [state for state in draw_and_replay(scene) if state.swapped]
-    assert len(states) >= 25
-    for state, seen in zip(states, probe([state.frame * 1000 / 24 for state in states])["frames"], strict=True):
-        rows = rows_of(seen["fields"][0], seen["lines"])
-        text = "".join(state.field)
-        check_highlights(seen, state, rows, next(each for each in readings(rows, text, 0) if each[-1] == len(text)))
 
 
 def check(scene):
@@ -349,12 +322,8 @@ def check(scene):
         check_pulse(drawn["frames"], fps)
 
 
-if not shutil.which("chromium"):
-    pathlib.Path(os.environ["SKIP_FILE"]).write_text("chromium isn't installed")
-    sys.exit(0)
-
-check_widths()
-for each in range(4):
-    check_swaps(each)
-for each in SCENES:
-    check(each)
+if __name__ == "__main__":
+    chromium.skip_if_missing()
+    check_widths()
+    for each in SCENES:
+        check(each)

@@ -1,10 +1,9 @@
 #!/usr/bin/env python3
 """Opens SVGs in windows of other shapes than the phone's, and sees that the room around it stays blank."""
-import os
 import pathlib
-import subprocess
 
 import chromium
+from browser import draw
 
 TALL_MESSAGE = "receive 0:" + " I kept a seat for you." * 12 + "\n"
 TALL_MESSAGE += "".join(f"receive {frame}: Well?\n" for frame in range(10, 80, 10))
@@ -28,11 +27,10 @@ def margins(width, height):
 
 def check(tab, script, window, frames, change=""):
     pathlib.Path("scene").write_text(script, encoding="utf-8")
-    subprocess.run([os.environ["PROGRAM"], "scene", "--svg", "phone.svg", "--log", "keys.csv"], check=True)
     tab.resize(*window)
     tab.open(chromium.BLANK)
     blanks = [(margin, tab.screenshot(clip=margin)) for margin in margins(*window)]
-    tab.open_paused("phone.svg")
+    tab.open_paused(draw("scene"))
     tab.evaluate(change)
     for frame in frames:
         tab.seek(frame * 1000 / 24)

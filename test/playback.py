@@ -1,16 +1,15 @@
 #!/usr/bin/env python3
 """Lets SVGs play in Chromium, and compares that with seeking, which browser.py compares with the log."""
 import contextlib
-import os
 import pathlib
 import queue
 import re
 import socket
-import subprocess
 import threading
 import time
 
 import chromium
+from browser import draw
 
 HERE = pathlib.Path(__file__).parent
 EXAMPLE = HERE.parent / "examples" / "apology.scene"
@@ -34,11 +33,6 @@ SLOW_TO_DRAW = """window.held = new Promise(function watch(done) {
 
 START_TIMES = """Promise.all(document.getAnimations().map(each => each.ready))
     .then(all => [...new Set(all.map(each => each.startTime))])"""
-
-
-def draw(scene):
-    subprocess.run([os.environ["PROGRAM"], scene, "--svg", "phone.svg", "--log", "keys.csv"], check=True)
-    return pathlib.Path("phone.svg").absolute()
 
 
 def quarrel(messages):

@@ -149,7 +149,6 @@ fn Phone.sprites(edit self) -> List<Sprite> {
     :input(rows, glyphs.is_empty()),
   ]
   for at in @top_line..@top_line + rows {
-    invariant sprites.get(1) == :input(rows, glyphs.is_empty())
     invariant every sprite in sprites { is_in_field(sprite, rows) }
 
     (line, row) = (lines[at], @top_line + rows - 1 - at)

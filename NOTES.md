@@ -8,7 +8,8 @@ None.
 2. No slip or autocorrection is ever sent. What goes out is my last draft.
 3. Each message goes out on the frame that I cued, or I'm told that the typist can't get there.
 4. The picture and the log agree on every frame, and no text spills out of its bubble. Autocorrect's
-   highlight lies within its line's text, whichever way that runs, and belongs to the swapped word alone.
+   highlight lies within its line's text, whichever way that runs. It's behind the swapped word, or is left
+   out if that word runs against the text.
 5. Mistakes are believable: a slip lands on a touching key, and autocorrect only swaps in a close
    word from my list.
 6. The same scene and seed give the same take, and my scene file is never overwritten.

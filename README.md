@@ -147,9 +147,9 @@ across the screen. Autocorrect's highlight is proved to stay within its line, in
 any spaces that end the line. That all goes by the program's own table of widths, and the SVG stretches
 each line to match.
 
-It's also proved that a line ends at one of the places where it may, unless it has none and is full.
-Finding those places is only tested: they're after spaces, and never inside a word of a script that's
-written with spaces.
+It's also proved that a line only breaks at a place where it may, unless it's full and has no such place.
+Finding those places is only tested: that there's one after each space, and none inside a word of a script
+that's written with spaces.
 
 Only tested: that the picture agrees with the log. That includes that every character is drawn, since the
 proof of wrapping only covers where the lines break, and that the highlight is on the swapped word.
@@ -176,8 +176,9 @@ leaves both files as they were, and that a seed repeats its files.
 
 A text's first letter sets its direction, so Hebrew and Arabic start at the right. Inside a stretch that
 runs the other way, such as an English word in Hebrew, the caret still moves in the text's direction.
-A word that autocorrect swaps there gets no highlight, and is only marked above the keys. That goes for
-any word with a digit in a leftward text, and for a number just after a Hebrew or Arabic word in another.
+A word that autocorrect swaps in there gets no highlight, and is only shown in blue above the keys. That
+goes for any word with a digit in a Hebrew or Arabic text, and for a number that follows a Hebrew or Arabic
+word in an English one.
 
 The phone has the widths of Helvetica or Arial for Europe's Latin letters, Greek and Russian. Others are
 estimates, so such a line may look stretched, and a caret or a highlight in it may be a letter or more out.

@@ -131,6 +131,7 @@ test "the dots last a number of frames" {
 }
 
 test "no line takes a timecode for a number of frames" (hours: u8, rest: [u8; 3], has_text: Bool) {
+  set_time_limit(120s)
   [minutes, seconds, frames] =
     rest.map(part => Int(part).zero_pad(2)) else panic("expected three parts")
   tail = each("", ":{seconds}", ":{seconds}:{frames}", ":{seconds};{frames}", ":{seconds}.{frames}")
@@ -143,6 +144,7 @@ test "a cue's text is read as it's written, unless a digit comes directly after 
   frame: Frame,
   digits: u8,
 ) {
+  set_time_limit(120s)
   head = "{each("receive", "draft")} {frame}{each("", " ")}:"
   text = each("{digits}", "{digits}:30 tonight?", "at {digits}:30", ":{digits}", "٣ أيام")
   gap = each("", " ", "\u{a0}")

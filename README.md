@@ -172,7 +172,13 @@ but the seed's.
 Only tested: that the check recognizes the scene, by its own name or through a link, that a full disk
 leaves both files as they were, and that a seed repeats its files.
 
-## Limits of the picture
+## Limits
+
+- A slip can spell a rude word, so watch the take, and change the seed if need be.
+- The top of a message of 16 lines or more is never seen.
+- A long scene may play jerkily.
+- Korean is typed a syllable at a time, with no slips.
+- The note about a tight cue is given even where no mistake could have been made.
 
 A text's first letter sets its direction, so Hebrew and Arabic start at the right. Inside a stretch that
 runs the other way, such as an English word in Hebrew, the caret still moves in the text's direction.

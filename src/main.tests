@@ -227,3 +227,163 @@ test "a text may begin with a digit after a space, or in a draft with no cue" wi
       """
   })
 }
+
+fn tight(line: Int, frame: Int) -> Text {
+  "hesitate: line {line}: frame {frame} is tight, so slips and autocorrections were left out\n"
+}
+
+// Runs a scene that's accepted, and returns its log.
+fn saved_log(text: Str, notes: Str = "", seed: Int = 1) -> Text {
+  write_file("in", text)
+  expect run_command("in --svg a.svg --log a.csv --seed {seed}") == CommandResult { stderr: notes }
+  read_take("a").1
+}
+
+test "the log of a revision that moves the cursor" with scenarios {
+  with_tool(() => {
+    text = "fps: 25\nmood: calm\ndraft: You were late\ndraft: We were late\nsend 56\n"
+    expect saved_log(text, tight(5, 56)) == """
+      frame,seconds,event,text,number,reason
+      5,0.200,key,Y,,script
+      7,0.280,key,o,,script
+      9,0.360,key,u,,script
+      11,0.440,space,,,script
+      13,0.520,key,w,,script
+      15,0.600,key,e,,script
+      17,0.680,key,r,,script
+      19,0.760,key,e,,script
+      21,0.840,space,,,script
+      23,0.920,key,l,,script
+      25,1.000,key,a,,script
+      27,1.080,key,t,,script
+      29,1.160,key,e,,script
+      30,1.200,draft,You were late,,script
+      36,1.440,cursor,,8,script
+      37,1.480,cursor,,5,script
+      38,1.520,cursor,,4,script
+      39,1.560,cursor,,3,script
+      43,1.720,backspace,,,script
+      44,1.760,backspace,,,script
+      45,1.800,backspace,,,script
+      49,1.960,key,W,,script
+      51,2.040,key,e,,script
+      52,2.080,draft,We were late,,script
+      56,2.240,send,We were late,,script
+
+      """
+  })
+}
+
+test "the log of quotation marks, an emoji and a deleted draft" with scenarios {
+  with_tool(() => {
+    text = "fps: 23.976\nmood: angry\ndraft: \"Oh,\" 👩🏽‍🚀\ndraft:\nend 22\n"
+    expect saved_log(text, tight(5, 22)) == """
+      frame,seconds,event,text,number,reason
+      3,0.125,key,""\"",,script
+      4,0.167,key,O,,script
+      5,0.209,key,h,,script
+      6,0.250,key,",",,script
+      7,0.292,key,""\"",,script
+      8,0.334,space,,,script
+      9,0.375,key,👩🏽‍🚀,,script
+      10,0.417,draft,""\"Oh,"" 👩🏽‍🚀",,script
+      14,0.584,backspace,,,script
+      15,0.626,backspace,,,script
+      16,0.667,backspace,,,script
+      17,0.709,backspace,,,script
+      18,0.751,backspace,,,script
+      19,0.792,backspace,,,script
+      20,0.834,backspace,,,script
+      21,0.876,draft,,,script
+      22,0.918,end,,,script
+
+      """
+  })
+}
+
+test "the log of an autocorrection and its repair" with scenarios {
+  with_tool(() => {
+    text = "fps: 1\nmood: angry\nlayout: 123 456\nwords: worry\ndraft: Sorry\nsend 17\n"
+    expect saved_log(text) == """
+      frame,seconds,event,text,number,reason
+      0,0.000,key,S,,script
+      1,1.000,key,o,,script
+      2,2.000,key,r,,script
+      3,3.000,key,r,,script
+      4,4.000,key,y,,script
+      5,5.000,autocorrect,Worry,5,autocorrect
+      6,6.000,backspace,,,repair
+      7,7.000,backspace,,,repair
+      8,8.000,backspace,,,repair
+      9,9.000,backspace,,,repair
+      10,10.000,backspace,,,repair
+      11,11.000,key,S,,repair
+      12,12.000,key,o,,repair
+      13,13.000,key,r,,repair
+      14,14.000,key,r,,repair
+      15,15.000,key,y,,repair
+      16,16.000,draft,Sorry,,script
+      17,17.000,send,Sorry,,script
+
+      """
+  })
+}
+
+test "the log of a slip and its repair" with scenarios {
+  with_tool(() => {
+    text = "mood: tipsy\ndraft: So sorry\nsend 200\n"
+    expect saved_log(text, seed: 2) == """
+      frame,seconds,event,text,number,reason
+      60,2.500,key,S,,script
+      63,2.625,key,o,,script
+      70,2.917,space,,,script
+      85,3.542,key,s,,script
+      88,3.667,key,o,,script
+      95,3.958,key,r,,script
+      98,4.083,key,r,,script
+      104,4.333,key,h,,slip
+      142,5.917,backspace,,,repair
+      170,7.083,key,y,,repair
+      171,7.125,draft,So sorry,,script
+      200,8.333,send,So sorry,,script
+
+      """
+  })
+}
+
+test "the log of dots that are cut short by a send" with scenarios {
+  with_tool(() => {
+    text = "fps: 25\ndraft: Hi\nsend 12\ndots for 48\nreceive 22: ok\n"
+    note = "hesitate: line 4: the dots got 10 of 48 frames, as they can't begin before frame 12\n"
+    expect saved_log(text, tight(3, 12) + note) == """
+      frame,seconds,event,text,number,reason
+      5,0.200,key,H,,script
+      7,0.280,key,i,,script
+      8,0.320,draft,Hi,,script
+      12,0.480,send,Hi,,script
+      12,0.480,dots,,,script
+      22,0.880,receive,ok,,script
+
+      """
+  })
+}
+
+test "not even a setting may follow the end" with scenarios {
+  with_tool(() => {
+    write_file("in", "receive 0: Hi\nend 24\nfps: 25\n")
+    expect run_command("in --svg a.svg --log a.csv")
+      == failure(2, "line 3: nothing can follow the end")
+    expect read_file("a.csv") is none and read_file("a.svg") is none
+  })
+}
+
+test "an output that's refused is named, and nothing is saved" with scenarios {
+  with_tool(() => {
+    (outputs, exit_code, message) = each(
+      ("--svg ./in --log a.csv", 2, "SCENE, --svg and --log have to be different files"),
+      ("--svg a.svg --log missing/a.csv", 3, "\"missing/a.csv\": no such file or folder"),
+    )
+    expect run_command("in {outputs}") == failure(exit_code, message)
+    expect read_file("a.csv") is none and read_file("a.svg") is none and read_file("in") == script
+  })
+}

@@ -2,13 +2,11 @@
 import random { Rng }
 import ./autocorrect { Autocorrect }
 import ./field { Field }
-import ./frames { Rate }
-import ./keyboard { Layout }
-import ./mood { Mood }
 import ./recording { Recording, is_edit }
 import ./rhythm { hold_before, rushed_frames, rushed_gap }
-import ./scene { Cue, Draft, Opening, Passage, Scene }
+import ./scene { Opening, Passage, Scene }
 import ./schedule { Gap }
+import ./task { Handover, Task }
 import ./typist { Manner, Typist, follows_script }
 
 // One passage as it was played, with the frame of each stroke.
@@ -27,43 +25,36 @@ pub fn Take.dots_before(self, at: Int) -> Int? {
 // `done` has the takes of the passages before it.
 pub data TooLate { passage: Passage, earliest: Int, done: ProofOnly<List<Take>> }
 
-// Each stroke has a frame of its own after `previous`, and the last is the cue, on its frame. But
-// if the cue at `previous` is a start, the first draft's first edit is on that very frame.
-spec fn is_on_time(played: Take, passage: Passage, opening: Opening, previous: Int) -> Bool {
+// Each stroke has a frame of its own after the cue above, and the last is the cue, on its frame.
+// But if the cue above is a start, the first draft's first edit is on that very frame.
+spec fn is_on_time(played: Take, passage: Passage, above: Handover) -> Bool {
   frames = played.frames
   frames.size == played.recording.strokes.size
     and played.recording.strokes.last()?.action == passage.cue.action()
     and frames.last() == passage.frame
-    and (if opening is :started {
-      frames[0] == previous and is_edit(played.recording.strokes[0].action)
+    and (if above.opening is :started {
+      frames[0] == above.frame and is_edit(played.recording.strokes[0].action)
     } else {
-      frames[0] > previous
+      frames[0] > above.frame
     })
     and every at in 1..frames.size { frames[at - 1] < frames[at] }
 }
 
 // No cue is made by typing faster than the mood allows.
-spec fn is_within_top_speed(
-  played: Take,
-  passage: Passage,
-  opening: Opening,
-  previous: Int,
-  rate: Rate,
-) -> Bool {
+spec fn is_within_top_speed(played: Take, task: Task) -> Bool {
   strokes = played.recording.strokes
   played.frames.size == strokes.size and every at in 0..strokes.size {
-    since = if at == 0 { previous } else { played.frames[at - 1] }
-    played.frames[at] - since
-      >= rushed_gap(strokes, at, opening, passage.drafts, passage.mood, rate)
+    since = if at == 0 { task.above.frame } else { played.frames[at - 1] }
+    played.frames[at] - since >= rushed_gap(strokes, at, task)
   }
 }
 
 // Nothing happens while a draft is held.
-spec fn keeps_holds(played: Take, passage: Passage, opening: Opening, previous: Int) -> Bool {
+spec fn keeps_holds(played: Take, task: Task) -> Bool {
   strokes = played.recording.strokes
   played.frames.size == strokes.size and every at in 0..strokes.size {
-    since = if at == 0 { previous } else { played.frames[at - 1] }
-    played.frames[at] - since >= hold_before(strokes, at, opening, passage.drafts)
+    since = if at == 0 { task.above.frame } else { played.frames[at - 1] }
+    played.frames[at] - since >= hold_before(strokes, at, task)
   }
 }
 
@@ -87,21 +78,14 @@ spec fn has_dots_in_order(played: Take, passage: Passage, previous: Int) -> Bool
     }
 }
 
-spec fn is_take_of(
-  played: Take,
-  passage: Passage,
-  opening: Opening,
-  start: Field,
-  previous: Int,
-  rate: Rate,
-) -> Bool {
-  played.recording.start == start
+spec fn is_take_of(played: Take, passage: Passage, task: Task) -> Bool {
+  played.recording.start == task.above.field
     and follows_script(played.recording, passage.drafts, passage.cue)
-    and is_on_time(played, passage, opening, previous)
-    and is_within_top_speed(played, passage, opening, previous, rate)
-    and keeps_holds(played, passage, opening, previous)
-    and has_its_dots(played, passage, previous)
-    and has_dots_in_order(played, passage, previous)
+    and is_on_time(played, passage, task.above)
+    and is_within_top_speed(played, task)
+    and keeps_holds(played, task)
+    and has_its_dots(played, passage, task.above.frame)
+    and has_dots_in_order(played, passage, task.above.frame)
 }
 
 // Each passage picks up the field and the time from the one before.
@@ -125,17 +109,28 @@ spec fn opening_of(scene: Scene, at: Int) -> Opening {
   :after(if above.cue is :draft { above.drafts.last()?.hold else 0 } else { 0 })
 }
 
+// What the scene's passage `at` asks, once those before it have been played as `takes`.
+spec fn task_of(scene: Scene, takes: [Take], at: Int) -> Task {
+  require 0 <= at <= takes.size, at < scene.passages.size
+
+  Task {
+    drafts: scene.passages[at].drafts,
+    cue: scene.passages[at].cue,
+    cue_mood: scene.passages[at].mood,
+    layout: scene.layout,
+    rate: scene.rate,
+    above: Handover {
+      field: field_before(takes, at),
+      frame: frame_before(scene, at),
+      opening: opening_of(scene, at),
+    },
+  }
+}
+
 // The takes are those of the scene's first passages.
 spec fn performs(takes: [Take], scene: Scene) -> Bool {
   takes.size <= scene.passages.size and every at in 0..takes.size {
-    is_take_of(
-      takes[at],
-      scene.passages[at],
-      opening_of(scene, at),
-      field_before(takes, at),
-      frame_before(scene, at),
-      scene.rate,
-    )
+    is_take_of(takes[at], scene.passages[at], task_of(scene, takes, at))
   }
 }
 
@@ -151,43 +146,37 @@ pub fn perform(scene: Scene, seed: Int) -> List<Take> {
     performs(late.done, scene)
       and scene.passages.get(at) == late.passage
       and late.passage.frame < late.earliest
-      and late.earliest
-        == frame_before(scene, at) + frames_needed(
-          scene.layout,
-          scene.rate,
-          opening_of(scene, at),
-          field_before(late.done, at),
-          late.passage.drafts,
-          late.passage.cue,
-          late.passage.mood,
-        )
+      and late.earliest == frame_before(scene, at) + frames_needed(task_of(scene, late.done, at))
   }
 
-  var takes = List<Take>(), opening = Opening.after(0), start = Field {}, previous = -1
-  var autocorrect = Autocorrect(scene.words)
+  var takes = List<Take>(), above = Handover {}, autocorrect = Autocorrect(scene.words)
   for at, passage in scene.passages {
     // The takes so far are a performance of the passages so far.
     invariant takes.size == at and performs(takes, scene)
-    invariant start == field_before(takes, at) and previous == frame_before(scene, at)
-    invariant opening == opening_of(scene, at)
+    invariant above.field == field_before(takes, at) and above.frame == frame_before(scene, at)
+    invariant above.opening == opening_of(scene, at)
+
+    task = Task {
+      drafts: passage.drafts,
+      cue: passage.cue,
+      cue_mood: passage.mood,
+      layout: scene.layout,
+      rate: scene.rate,
+      above,
+    }
 
     // Each passage has its own random numbers, so that a change to one leaves the others alone.
     var rng = random.stream(seed, at)
-    played = perform_passage(
-      scene,
-      passage,
-      opening,
-      start,
-      previous,
-      edit autocorrect,
-      edit rng,
-    ) catch late {
+    played = perform_passage(passage, task, edit autocorrect, edit rng) catch late {
       fail TooLate { passage, earliest: late.earliest, done: proof_only(takes) }
     }
 
-    opening = passage.next_opening()
-    start = played.recording.field
-    previous = passage.frame
+    above = Handover {
+      field: played.recording.field,
+      frame: passage.frame,
+      opening: passage.next_opening(),
+    }
+
     takes.push(played)
   }
 
@@ -198,47 +187,39 @@ data NoTime { earliest: Int }
 
 // Plays the passage in the first manner that makes its cue.
 fn perform_passage(
-  scene: Scene,
   passage: Passage,
-  opening: Opening,
-  start: Field,
-  previous: Int,
+  task: Task,
   edit autocorrect: Autocorrect,
   edit rng: Rng,
 ) -> Take {
-  require opening is not :started
-    or (passage.drafts.size > 0 and passage.drafts[0].glyphs != start.glyphs())
-  spec needed = frames_needed(
-    scene.layout, scene.rate, opening, start, passage.drafts, passage.cue, passage.mood,
-  )
-  claim fails == (passage.frame < previous + needed)
-  claim if fails NoTime(late) { late.earliest == previous + needed }
-  claim if succeeds {
-    is_take_of(result, passage, opening, start, previous, scene.rate)
-  }
+  proved require task.drafts == passage.drafts and task.cue == passage.cue
+  require task.above.opening is not :started
+    or (task.drafts.size > 0 and task.drafts[0].glyphs != task.above.field.glyphs())
+  claim fails == (passage.frame < task.above.frame + frames_needed(task))
+  claim if fails NoTime(late) { late.earliest == task.above.frame + frames_needed(task) }
+  claim if succeeds { is_take_of(result, passage, task) }
 
-  Passage { drafts, cue, mood, .. } = passage
-  earliest = previous + frames_needed(scene.layout, scene.rate, opening, start, drafts, cue, mood)
+  previous = task.above.frame
+  earliest = previous + frames_needed(task)
   if passage.frame < earliest { fail NoTime { earliest } }
 
   for at, manner in Manner.all {
     // The cue is made by one of the manners that are still to be tried.
     invariant at <= Int(Manner.flawless)
-      or (at <= Int(Manner.direct)
-        and is_in_time(:direct, scene, passage, opening, start, previous))
-      or (at <= Int(Manner.blunt) and is_in_time(:blunt, scene, passage, opening, start, previous))
+      or (at <= Int(Manner.direct) and is_in_time(:direct, task, passage.frame))
+      or (at <= Int(Manner.blunt) and is_in_time(:blunt, task, passage.frame))
 
-    var attempt = Typist { manner, layout: scene.layout, autocorrect, rng: random.new(rng.next()) }
+    var attempt = Typist { manner, layout: task.layout, autocorrect, rng: random.new(rng.next()) }
     recording = if manner.makes_mistakes() {
-      attempt.play(start, drafts, cue)
+      attempt.play(task.above.field, task.drafts, task.cue)
     } else {
-      rehearse(manner, scene.layout, start, drafts, cue)
+      rehearse(manner, task)
     }
 
     proof recording.begins_with_edit()
-    gaps = rhythm.gaps(recording.strokes, opening, drafts, mood, scene.rate, edit rng)
+    gaps = rhythm.gaps(recording.strokes, task, edit rng)
     if manner.makes_mistakes() and brisk_frames(gaps) > passage.frame - previous { continue }
-    shares = rhythm.shares(recording.strokes, gaps, opening, cue)
+    shares = rhythm.shares(recording.strokes, gaps, task)
     if schedule.fit(gaps, shares, previous, passage.frame) is some(frames) {
       autocorrect = attempt.autocorrect
       dots = place_dots(passage, previous, frames)
@@ -260,51 +241,34 @@ fn place_dots(passage: Passage, previous: Int, frames: [Int]) -> Entrance? {
   Entrance { frame, before: try frames.find_where(struck => struck > frame) }
 }
 
-// Whether a manner that makes no mistakes gets to the passage's cue at top speed.
-spec fn is_in_time(
-  manner: Manner,
-  scene: Scene,
-  passage: Passage,
-  opening: Opening,
-  start: Field,
-  previous: Int,
-) -> Bool {
-  strokes = rehearse(manner, scene.layout, start, passage.drafts, passage.cue).strokes
-  previous + rushed_frames(strokes, opening, passage.drafts, passage.mood, scene.rate)
-    <= passage.frame
+// Whether a manner that makes no mistakes gets to a cue on `frame` at top speed.
+spec fn is_in_time(manner: Manner, task: Task, frame: Int) -> Bool {
+  task.above.frame + rushed_frames(rehearse(manner, task).strokes, task) <= frame
 }
 
 // At top speed the typing looks mechanical, so mistakes are only kept if they fit at this pace.
 fn brisk_frames(gaps: [Gap]) -> Int { gaps.sum(gap => 2 * gap.least + gap.usual) / 3 }
 
-// The frames from one cue to the next at top speed, with no mistakes. It isn't given the seed or
-// the cue's frame, so the frame that a refusal names will do whatever they are.
-fn frames_needed(
-  layout: Layout,
-  rate: Rate,
-  opening: Opening,
-  start: Field,
-  drafts: [Draft],
-  cue: Cue,
-  mood: Mood,
-) -> Int {
-  flawless = rehearse(:flawless, layout, start, drafts, cue)
-  direct = rehearse(:direct, layout, start, drafts, cue)
-  blunt = rehearse(:blunt, layout, start, drafts, cue)
-  min(
-    rhythm.fewest_frames(flawless.strokes, opening, drafts, mood, rate),
-    min(
-      rhythm.fewest_frames(direct.strokes, opening, drafts, mood, rate),
-      rhythm.fewest_frames(blunt.strokes, opening, drafts, mood, rate),
-    ),
-  )
+// The frames from one cue to the next at top speed, with no mistakes. A task has neither the seed
+// nor the cue's frame, so the frame that a refusal names will do whatever they are.
+fn frames_needed(task: Task) -> Int {
+  flawless = rhythm.fewest_frames(rehearse(:flawless, task).strokes, task)
+  direct = rhythm.fewest_frames(rehearse(:direct, task).strokes, task)
+  blunt = rhythm.fewest_frames(rehearse(:blunt, task).strokes, task)
+  min(flawless, min(direct, blunt))
 }
 
 // Plays in a manner that makes no mistakes, and so needs neither the seed nor the word list.
-fn rehearse(manner: Manner, layout: Layout, start: Field, drafts: [Draft], cue: Cue) -> Recording {
-  claim result.start == start and follows_script(result, drafts, cue)
-  claim result.strokes.last()?.action == cue.action()
+fn rehearse(manner: Manner, task: Task) -> Recording {
+  claim result.start == task.above.field and follows_script(result, task.drafts, task.cue)
+  claim result.strokes.last()?.action == task.cue.action()
 
-  var typist = Typist { manner, layout, autocorrect: Autocorrect([]), rng: random.new(0) }
-  typist.play(start, drafts, cue)
+  var typist = Typist {
+    manner,
+    layout: task.layout,
+    autocorrect: Autocorrect([]),
+    rng: random.new(0),
+  }
+
+  typist.play(task.above.field, task.drafts, task.cue)
 }

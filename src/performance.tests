@@ -1,4 +1,5 @@
 import unicode
+import ./mood { Mood }
 import ./samples { Fps, Piece, Sample, phrase, refusal }
 import ./scene
 

@@ -1,11 +1,10 @@
 // How long the typist takes over each stroke.
 import random { Rng }
 import unicode
-import ./frames { Rate }
 import ./mood { Mood }
 import ./recording { Stroke }
-import ./scene { Cue, Draft, Opening }
 import ./schedule { Gap }
+import ./task { Task }
 
 // What goes on before a stroke. `rush` is a percentage of the mood's `rush_ms`, and `stretch` is
 // how many times longer than usual it may get when there's time to spare.
@@ -55,76 +54,53 @@ fn beat_between(previous: Stroke?, stroke: Stroke) -> Beat {
 // The frames before the stroke `at` when the typist is at top speed. A stroke is made in the mood
 // of the draft that it leads to, or after the last draft, in the mood of the cue. A hold runs
 // alongside the pause after its draft, and the pause before a start isn't taken again after it.
-pub spec fn rushed_gap(
-  strokes: [Stroke],
-  at: Int,
-  opening: Opening,
-  drafts: [Draft],
-  cue_mood: Mood,
-  rate: Rate,
-) -> Int {
+pub spec fn rushed_gap(strokes: [Stroke], at: Int, task: Task) -> Int {
   require 0 <= at < strokes.size
 
-  if at == 0 and opening is :started { return 0 }
-  mood = drafts.get(strokes[..at].count(stroke => stroke.action is :hold))?.mood else cue_mood
+  if at == 0 and task.above.opening is :started { return 0 }
+  mood =
+    task.drafts.get(strokes[..at].count(stroke => stroke.action is :hold))?.mood else task.cue_mood
   max(
-    rate.frames_in(mood.rush_ms * beat_between(strokes.get(at - 1), strokes[at]).rush / 100),
-    hold_before(strokes, at, opening, drafts),
+    task.rate.frames_in(mood.rush_ms * beat_between(strokes.get(at - 1), strokes[at]).rush / 100),
+    hold_before(strokes, at, task),
   )
 }
 
 // The hold of the draft that was finished just before the stroke `at`, or 0 if there's none.
-pub spec fn hold_before(strokes: [Stroke], at: Int, opening: Opening, drafts: [Draft]) -> Int {
+pub spec fn hold_before(strokes: [Stroke], at: Int, task: Task) -> Int {
   require 0 <= at < strokes.size
 
-  if at == 0 { return opening.hold() }
+  if at == 0 { return task.above.opening.hold() }
   if strokes[at - 1].action is not :hold { return 0 }
-  drafts.get(strokes[..at - 1].count(stroke => stroke.action is :hold))?.hold else 0
+  task.drafts.get(strokes[..at - 1].count(stroke => stroke.action is :hold))?.hold else 0
 }
 
-pub spec fn rushed_frames(
-  strokes: [Stroke],
-  opening: Opening,
-  drafts: [Draft],
-  cue_mood: Mood,
-  rate: Rate,
-) -> Int {
-  range_list(0, strokes.size).sum(at => rushed_gap(strokes, at, opening, drafts, cue_mood, rate))
+pub spec fn rushed_frames(strokes: [Stroke], task: Task) -> Int {
+  range_list(0, strokes.size).sum(at => rushed_gap(strokes, at, task))
 }
 
 // The gap before each of a passage's strokes.
-pub fn gaps(
-  strokes: [Stroke],
-  opening: Opening,
-  drafts: [Draft],
-  cue_mood: Mood,
-  rate: Rate,
-  edit rng: Rng,
-) -> List<Gap> {
+pub fn gaps(strokes: [Stroke], task: Task, edit rng: Rng) -> List<Gap> {
   claim result.size == strokes.size
-  claim if opening is :started and strokes.size > 0 { result[0].most == 0 }
+  claim if task.above.opening is :started and strokes.size > 0 { result[0].most == 0 }
 
   // Luck has no part in the top speed.
-  claim result.sum(gap => gap.least) == rushed_frames(strokes, opening, drafts, cue_mood, rate)
-  claim every at in 0..strokes.size {
-    result[at].least == rushed_gap(strokes, at, opening, drafts, cue_mood, rate)
-  }
+  claim result.sum(gap => gap.least) == rushed_frames(strokes, task)
+  claim every at in 0..strokes.size { result[at].least == rushed_gap(strokes, at, task) }
 
-  var found = List<Gap>(), drafts_done = 0, hold = opening.hold()
+  var found = List<Gap>(), drafts_done = 0, hold = task.above.opening.hold()
   for at, stroke in strokes {
     invariant found.size == at and drafts_done == strokes[..at].count(done => done.action is :hold)
-    invariant if at < strokes.size { hold == hold_before(strokes, at, opening, drafts) }
-    invariant every i in 0..at {
-      found[i].least == rushed_gap(strokes, i, opening, drafts, cue_mood, rate)
-    }
+    invariant if at < strokes.size { hold == hold_before(strokes, at, task) }
+    invariant every i in 0..at { found[i].least == rushed_gap(strokes, i, task) }
 
-    mood = drafts.get(drafts_done)?.mood else cue_mood
+    mood = task.drafts.get(drafts_done)?.mood else task.cue_mood
     beat = beat_between(strokes.get(at - 1), stroke)
     percent = 100 + rng.between(-mood.unevenness, mood.unevenness)
-    least = rate.frames_in(mood.rush_ms * beat.rush / 100)
-    usual = max(rate.frames_in(usual_ms(beat, mood) * percent / 100), least)
+    least = task.rate.frames_in(mood.rush_ms * beat.rush / 100)
+    usual = max(task.rate.frames_in(usual_ms(beat, mood) * percent / 100), least)
     found.push(
-      if at == 0 and opening is :started {
+      if at == 0 and task.above.opening is :started {
         Gap { least: 0, usual: 0, most: 0 }
       } else {
         Gap { least, usual, most: usual * beat.stretch }.lasting(hold)
@@ -133,7 +109,7 @@ pub fn gaps(
 
     hold = 0
     if stroke.action is :hold {
-      hold = drafts[drafts_done].hold
+      hold = task.drafts[drafts_done].hold
       drafts_done += 1
     }
   }
@@ -144,10 +120,10 @@ pub fn gaps(
 // Each gap's share of the time that's left over when the pauses have grown as far as they go.
 // It passes before the first stroke or, after a start, before the cue. But a cued draft shouldn't
 // stand finished early, so on the way from a start to one, it goes to the pauses if there are any.
-pub fn shares(strokes: [Stroke], gaps: [Gap], opening: Opening, cue: Cue) -> List<Int> {
-  claim if opening is :started and strokes.size > 1 { result[0] == 0 }
+pub fn shares(strokes: [Stroke], gaps: [Gap], task: Task) -> List<Int> {
+  claim if task.above.opening is :started and strokes.size > 1 { result[0] == 0 }
 
-  if opening is :started and cue is :draft {
+  if task.above.opening is :started and task.cue is :draft {
     pauses = List.filled_by(strokes.size, at => {
       if at > 0 and is_pause(strokes[at - 1], strokes[at]) { gaps[at].most } else { 0 }
     })
@@ -155,7 +131,7 @@ pub fn shares(strokes: [Stroke], gaps: [Gap], opening: Opening, cue: Cue) -> Lis
     if pauses.sum() > 0 { return pauses }
   }
 
-  waiting = if opening is :started { strokes.size - 1 } else { 0 }
+  waiting = if task.above.opening is :started { strokes.size - 1 } else { 0 }
   List.filled_by(strokes.size, at => if at == waiting { 1 } else { 0 })
 }
 
@@ -170,15 +146,9 @@ fn is_pause(previous: Stroke, stroke: Stroke) -> Bool {
 }
 
 // How long a passage's strokes take at top speed.
-pub fn fewest_frames(
-  strokes: [Stroke],
-  opening: Opening,
-  drafts: [Draft],
-  cue_mood: Mood,
-  rate: Rate,
-) -> Int {
-  claim result == rushed_frames(strokes, opening, drafts, cue_mood, rate)
+pub fn fewest_frames(strokes: [Stroke], task: Task) -> Int {
+  claim result == rushed_frames(strokes, task)
 
   var rng = random.new(0)
-  gaps(strokes, opening, drafts, cue_mood, rate, edit rng).sum(gap => gap.least)
+  gaps(strokes, task, edit rng).sum(gap => gap.least)
 }

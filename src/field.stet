@@ -26,7 +26,7 @@ pub type Action =
   | backspace
   | cursor(position: Size)
   | autocorrect(replaced: Size, word: List<Glyph>)  // replaces the glyphs just before the cursor
-  | hold                                            // the typist stops, and looks at a draft
+  | draft                                           // the typist has finished a draft
   | send
   | receive(List<Glyph>)
   | end
@@ -62,7 +62,7 @@ pub fn Field.apply(edit self, action: Action) {
       @before.extend(word)
     }
     :send => self = Field {}
-    :hold | :receive(_) | :end | :start => {}
+    :draft | :receive(_) | :end | :start => {}
   }
 }
 
@@ -72,7 +72,7 @@ pub spec fn is_possible(before: [Glyph], after: [Glyph], action: Action) -> Bool
     :backspace => before.size > 0
     :cursor(position) => position <= before.size + after.size
     :autocorrect(replaced, _) => replaced <= before.size
-    :key(_) | :hold | :send | :receive(_) | :end | :start => true
+    :key(_) | :draft | :send | :receive(_) | :end | :start => true
   }
 }
 
@@ -86,7 +86,7 @@ pub spec fn before_cursor(before: [Glyph], after: [Glyph], action: Action) -> [G
     :cursor(position) => (before + after)[..position]
     :autocorrect(replaced, word) => before[..before.size - replaced] + word
     :send => []
-    :hold | :receive(_) | :end | :start => before
+    :draft | :receive(_) | :end | :start => before
   }
 }
 

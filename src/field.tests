@@ -19,6 +19,6 @@ test "autocorrect replaces the word before the cursor" {
 }
 
 test "only sending empties the field" {
-  expect text_after("hi", [:cursor(1), :hold, :receive(["?"]), :end]) == "h|i"
+  expect text_after("hi", [:cursor(1), :draft, :receive(["?"]), :end]) == "h|i"
   expect text_after("hi", [:cursor(1), :send]) == "|"
 }

@@ -3,6 +3,9 @@
 // Nine digits are over a year of film, and keep the arithmetic on times far from overflow.
 pub type Frame = Int where 0 <= it <= 999_999_999
 
+// How long something lasts, such as a hold or the dots.
+pub type FrameCount = Int where 1 <= it <= 999_999_999
+
 type Thousandths = Int where 1_000 <= it <= 1_000_000
 
 // Frames a second, kept in thousandths so that 23.976 is exact.

@@ -17,7 +17,7 @@ fn cells_for(action: Action, field: Field) -> Cells? {
     :autocorrect(replaced, word) => {
       Cells { event: "autocorrect", text: word.join(""), number: "{replaced}" }
     }
-    :hold => Cells { event: "draft", text: field.text() }
+    :draft => Cells { event: "draft", text: field.text() }
     :send => Cells { event: "send", text: field.text() }
     :receive(message) => Cells { event: "receive", text: message.join("") }
     :end => Cells { event: "end" }

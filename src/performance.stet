@@ -79,7 +79,7 @@ spec fn has_dots_in_order(played: Take, passage: Passage, previous: Int) -> Bool
 }
 
 spec fn is_take_of(played: Take, passage: Passage, task: Task) -> Bool {
-  played.recording.start == task.above.field
+  played.recording.initial == task.above.field
     and follows_script(played.recording, passage.drafts, passage.cue)
     and is_on_time(played, passage, task.above)
     and is_within_top_speed(played, task)
@@ -104,9 +104,13 @@ spec fn frame_before(scene: Scene, at: Int) -> Int {
 spec fn opening_of(scene: Scene, at: Int) -> Opening {
   require 0 <= at <= scene.passages.size
 
-  above = scene.passages.get(at - 1) else return :after(0)
+  above = scene.passages.get(at - 1) else return :free
   if above.cue is :start { return :started }
-  :after(if above.cue is :draft { above.drafts.last()?.hold else 0 } else { 0 })
+  if above.cue is :draft and above.drafts.last()?.hold is some(frames) {
+    :held(frames)
+  } else {
+    :free
+  }
 }
 
 // What the scene's passage `at` asks, once those before it have been played as `takes`.
@@ -260,7 +264,7 @@ fn frames_needed(task: Task) -> Int {
 
 // Plays in a manner that makes no mistakes, and so needs neither the seed nor the word list.
 fn rehearse(manner: Manner, task: Task) -> Recording {
-  claim result.start == task.above.field and follows_script(result, task.drafts, task.cue)
+  claim result.initial == task.above.field and follows_script(result, task.drafts, task.cue)
   claim result.strokes.last()?.action == task.cue.action()
 
   var typist = Typist {

@@ -89,9 +89,9 @@ test "a cue isn't refused if there's time to delete the draft and type the next 
   mood: Mood,
   fps: Fps,
 ) {
-  start = "fps: {fps.text}\nmood: {mood.name}\ndraft: {phrase(first)}\nreceive 500000: ?\n"
+  setup = "fps: {fps.text}\nmood: {mood.name}\ndraft: {phrase(first)}\nreceive 500000: ?\n"
   ending = "draft: {phrase(second)}?\nsend 500001"
-  expect earliest_frame("{start}{ending}") <= earliest_frame("{start}draft:\n{ending}")
+  expect earliest_frame("{setup}{ending}") <= earliest_frame("{setup}draft:\n{ending}")
 }
 
 // Some text that a revision keeps, and then a word that it changes.
@@ -112,8 +112,8 @@ fn check_against_retyping(hops: [Hop], mood: Mood, fps: Int) {
   rate = fps * 1000
   erasing = halves(6, mood, rate) + (regretted.size - shared - 1) * halves(1, mood, rate)
   typing = halves(4, mood, rate) + (sent.size - shared - 1) * halves(2, mood, rate)
-  start = "fps: {fps}\nmood: {mood.name}\ndraft: {regretted}\nreceive 500000: ?\n"
-  expect earliest_frame("{start}draft: {sent}\nsend 500001")
+  setup = "fps: {fps}\nmood: {mood.name}\ndraft: {regretted}\nreceive 500000: ?\n"
+  expect earliest_frame("{setup}draft: {sent}\nsend 500001")
     <= 500_000 + erasing + typing + 1 + halves(4, mood, rate)
 }
 
@@ -136,10 +136,10 @@ test "there's always time to retype if README.md says so, at every rate and spac
 test "a cue isn't refused for want of time to hop between many changes" {
   first = "furious and so and so and furious and absolutely and heartbroken"
   second = "I and absolutely and disappointed and selfish and I and so"
-  start = "fps: 15\nmood: calm\ndraft: {first}\nreceive 1000: ?\n"
+  setup = "fps: 15\nmood: calm\ndraft: {first}\nreceive 1000: ?\n"
   ending = "draft: {second}\nsend 1133"
-  expect refusal("{start}draft:\n{ending}", 1) is none
-  expect refusal("{start}{ending}", 1) is none
+  expect refusal("{setup}draft:\n{ending}", 1) is none
+  expect refusal("{setup}{ending}", 1) is none
 }
 
 test "top speed is two frames a key for a nervous typist at 24 fps" {
@@ -174,7 +174,7 @@ test "a mood lasts until the next one, and sets the pace" {
 
 test "a draft outlasts an interruption" {
   takes = takes_of("draft: wait\nreceive 100: Bye\nsend 200")
-  expect takes[1].recording.start.text() == "wait" and takes[1].frames == [200]
+  expect takes[1].recording.initial.text() == "wait" and takes[1].frames == [200]
 }
 
 test "a seed repeats its take, and moving one cue leaves earlier messages alone" {

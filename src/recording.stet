@@ -7,9 +7,9 @@ pub type Reason = script | slip | autocorrect | repair
 
 pub data Stroke { action: Action, reason: Reason }
 
-// What someone sees who replays strokes: the field, each draft held, each message sent, and each
-// cue of any kind. A replay gets stuck at a stroke that has no meaning, such as a backspace with
-// nothing to remove.
+// What someone sees who replays strokes: the field, each draft finished, each message sent, and
+// each cue of any kind. A replay gets stuck at a stroke that has no meaning, such as a backspace
+// with nothing to remove.
 pub spec data Replay {
   is_stuck: Bool,
   before: List<Glyph>,
@@ -19,19 +19,19 @@ pub spec data Replay {
   cues: List<Action>,
 }
 
-pub spec fn replay(start: Field, strokes: [Stroke]) -> Replay {
+pub spec fn replay(initial: Field, strokes: [Stroke]) -> Replay {
   if strokes.size == 0 {
     return Replay {
       is_stuck: false,
-      before: start.before,
-      after: start.after,
+      before: initial.before,
+      after: initial.after,
       drafts: [],
       sent: [],
       cues: [],
     }
   }
 
-  seen = replay(start, strokes[..strokes.size - 1])
+  seen = replay(initial, strokes[..strokes.size - 1])
   action = strokes[strokes.size - 1].action
   if seen.is_stuck or not is_possible(seen.before, seen.after, action) {
     return Replay { ..seen, is_stuck: true }
@@ -41,7 +41,7 @@ pub spec fn replay(start: Field, strokes: [Stroke]) -> Replay {
     is_stuck: false,
     before: before_cursor(seen.before, seen.after, action),
     after: after_cursor(seen.before, seen.after, action),
-    drafts: if action is :hold { seen.drafts + [seen.before + seen.after] } else { seen.drafts },
+    drafts: if action is :draft { seen.drafts + [seen.before + seen.after] } else { seen.drafts },
     sent: if action is :send { seen.sent + [seen.before + seen.after] } else { seen.sent },
     cues: if is_cue(action) { seen.cues + [action] } else { seen.cues },
   }
@@ -54,13 +54,13 @@ pub spec fn is_edit(action: Action) -> Bool {
 }
 
 // What a replay shows if its first stroke isn't an edit.
-proof fn replay_of_first(start: Field, strokes: [Stroke]) {
-  require strokes.size > 0, not replay(start, strokes).is_stuck
+proof fn replay_of_first(initial: Field, strokes: [Stroke]) {
+  require strokes.size > 0, not replay(initial, strokes).is_stuck
   decreases strokes.size
 
-  spec seen = replay(start, strokes)
-  claim if strokes[0].action is :hold {
-    seen.drafts.size > 0 and seen.drafts[0] == start.before + start.after
+  spec seen = replay(initial, strokes)
+  claim if strokes[0].action is :draft {
+    seen.drafts.size > 0 and seen.drafts[0] == initial.before + initial.after
   }
 
   claim if is_cue(strokes[0].action) {
@@ -68,61 +68,61 @@ proof fn replay_of_first(start: Field, strokes: [Stroke]) {
       >= if strokes.size > 1 and is_cue(strokes[strokes.size - 1].action) { 2 } else { 1 }
   }
 
-  if strokes.size > 1 { replay_of_first(start, strokes[..strokes.size - 1]) }
+  if strokes.size > 1 { replay_of_first(initial, strokes[..strokes.size - 1]) }
 }
 
 pub type Recording {
-  pub readonly start: Field,
+  pub readonly initial: Field,  // as it was before the first stroke
   pub readonly strokes: List<Stroke> = [],
   pub readonly field: Field,
 }
-  claim not replay(@start, @strokes).is_stuck
-  claim @field.before == replay(@start, @strokes).before
-  claim @field.after == replay(@start, @strokes).after
+  claim not replay(@initial, @strokes).is_stuck
+  claim @field.before == replay(@initial, @strokes).before
+  claim @field.after == replay(@initial, @strokes).after
 
-pub spec fn Recording.drafts(self) -> [List<Glyph>] { replay(@start, @strokes).drafts }
+pub spec fn Recording.drafts(self) -> [List<Glyph>] { replay(@initial, @strokes).drafts }
 
-pub spec fn Recording.sent(self) -> [List<Glyph>] { replay(@start, @strokes).sent }
+pub spec fn Recording.sent(self) -> [List<Glyph>] { replay(@initial, @strokes).sent }
 
-pub spec fn Recording.cues(self) -> [Action] { replay(@start, @strokes).cues }
+pub spec fn Recording.cues(self) -> [Action] { replay(@initial, @strokes).cues }
 
 // If the first draft differs from the field, and no cue comes before the end, it begins with an
 // edit.
 pub proof fn Recording.begins_with_edit(self) {
   claim if @drafts().size > 0
-      and @drafts()[0] != @start.before + @start.after
+      and @drafts()[0] != @initial.before + @initial.after
       and (@cues().size == 0
         or (@cues().size == 1 and is_cue(@strokes[@strokes.size - 1].action))) {
     @strokes.size > 1 and is_edit(@strokes[0].action)
   }
 
-  if @strokes.size > 0 { replay_of_first(@start, @strokes) }
+  if @strokes.size > 0 { replay_of_first(@initial, @strokes) }
 }
 
-// No draft was held and no cue came between `earlier` and now.
+// No draft was finished and no cue came between `earlier` and now.
 pub spec fn Recording.only_edited_since(self, earlier: Recording) -> Bool {
-  @start == earlier.start
+  @initial == earlier.initial
     and @drafts() == earlier.drafts()
     and @sent() == earlier.sent()
     and @cues() == earlier.cues()
 }
 
-pub fn Recording.new(start: Field) -> Recording {
-  claim result.start == start and result.field == start
+pub fn Recording.new(initial: Field) -> Recording {
+  claim result.initial == initial and result.field == initial
   claim result.drafts().size == 0 and result.sent().size == 0 and result.cues().size == 0
 
-  Recording { start, field: start }
+  Recording { initial, field: initial }
 }
 
 pub fn Recording.add(edit self, action: Action, reason: Reason) {
   proved require is_possible(@field.before, @field.after, action)
   spec shown = old @field.before + old @field.after
-  claim @start == old @start
+  claim @initial == old @initial
   claim @strokes == old @strokes + [Stroke { action, reason }]
   claim @field.before == before_cursor(old @field.before, old @field.after, action)
   claim @field.after == after_cursor(old @field.before, old @field.after, action)
   claim @drafts()
-    == if action is :hold { (old self).drafts() + [shown] } else { (old self).drafts() }
+    == if action is :draft { (old self).drafts() + [shown] } else { (old self).drafts() }
   claim @sent() == if action is :send { (old self).sent() + [shown] } else { (old self).sent() }
   claim @cues() == if is_cue(action) { (old self).cues() + [action] } else { (old self).cues() }
 

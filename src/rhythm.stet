@@ -19,7 +19,7 @@ table Beat   | rush: Int | stretch: Int {
   disbelief  | 400       | 2  // on seeing an autocorrection, which the audience has to read too
   regret     | 300       | 3
   hover      | 200       | 3  // over the send button
-  wait       | 0         | 3  // for a cue that isn't the typist's own
+  idle       | 0         | 3  // for a cue that isn't the typist's own
 }
 
 table usual_ms(beat: Beat, mood: Mood) -> Int {
@@ -31,7 +31,7 @@ table usual_ms(beat: Beat, mood: Mood) -> Int {
   :switch          | _ => mood.key_ms * 5 / 2
   :notice          | _ => mood.key_ms * 7 / 2
   :disbelief       | _ => 500 + mood.key_ms * 4
-  :regret or :wait | _ => mood.regret_ms
+  :regret or :idle | _ => mood.regret_ms
   :hover           | _ => mood.hover_ms
 }
 
@@ -40,9 +40,9 @@ fn beat_between(previous: Stroke?, stroke: Stroke) -> Beat {
   if stroke.reason is :repair and previous?.reason == :autocorrect { return :disbelief }
   match (previous?.action, stroke.action) {
     (_, :send) => :hover
-    (_, :receive(_) | :end) => :wait
-    (none | some(:hold), _) | (_, :start) => :regret
-    (_, :hold) | (some(:autocorrect(_, _)), _) => :instant
+    (_, :receive(_) | :end) => :idle
+    (none | some(:draft), _) | (_, :start) => :regret
+    (_, :draft) | (some(:autocorrect(_, _)), _) => :instant
     (some(:backspace), :backspace) | (some(:cursor(_)), :cursor(_)) => :repeat
     (some(:key(" ")), :key(_)) => :new_word
     (some(:key("." | "," | "?" | "!" | "…")), :key(_)) => :new_phrase
@@ -59,7 +59,7 @@ pub spec fn rushed_gap(strokes: [Stroke], at: Int, task: Task) -> Int {
 
   if at == 0 and task.above.opening is :started { return 0 }
   mood =
-    task.drafts.get(strokes[..at].count(stroke => stroke.action is :hold))?.mood else task.cue_mood
+    task.drafts.get(strokes[..at].count(stroke => stroke.action is :draft))?.mood else task.cue_mood
   max(
     task.rate.frames_in(mood.rush_ms * beat_between(strokes.get(at - 1), strokes[at]).rush / 100),
     hold_before(strokes, at, task),
@@ -71,8 +71,8 @@ pub spec fn hold_before(strokes: [Stroke], at: Int, task: Task) -> Int {
   require 0 <= at < strokes.size
 
   if at == 0 { return task.above.opening.hold() }
-  if strokes[at - 1].action is not :hold { return 0 }
-  task.drafts.get(strokes[..at - 1].count(stroke => stroke.action is :hold))?.hold else 0
+  if strokes[at - 1].action is not :draft { return 0 }
+  task.drafts.get(strokes[..at - 1].count(stroke => stroke.action is :draft))?.hold else 0
 }
 
 pub spec fn rushed_frames(strokes: [Stroke], task: Task) -> Int {
@@ -90,7 +90,7 @@ pub fn gaps(strokes: [Stroke], task: Task, edit rng: Rng) -> List<Gap> {
 
   var found = List<Gap>(), drafts_done = 0, hold = task.above.opening.hold()
   for at, stroke in strokes {
-    invariant found.size == at and drafts_done == strokes[..at].count(done => done.action is :hold)
+    invariant found.size == at and drafts_done == strokes[..at].count(done => done.action is :draft)
     invariant if at < strokes.size { hold == hold_before(strokes, at, task) }
     invariant every i in 0..at { found[i].least == rushed_gap(strokes, i, task) }
 
@@ -108,8 +108,8 @@ pub fn gaps(strokes: [Stroke], task: Task, edit rng: Rng) -> List<Gap> {
     )
 
     hold = 0
-    if stroke.action is :hold {
-      hold = task.drafts[drafts_done].hold
+    if stroke.action is :draft {
+      hold = task.drafts[drafts_done].hold else 0
       drafts_done += 1
     }
   }

@@ -1,12 +1,12 @@
 // The scene that the filmmaker writes, and its parser.
 import unicode
 import ./field { Action, Glyph, glyphs_of }
-import ./frames { Frame, Rate }
+import ./frames { Frame, FrameCount, Rate }
 import ./keyboard { Layout }
 import ./mood { Mood }
 
-// Nothing may happen until `hold` frames after the draft is finished.
-pub data Draft { glyphs: List<Glyph>, mood: Mood, hold: Frame = 0 }
+// If the draft has a `hold`, nothing may happen for so many frames after it's finished.
+pub data Draft { glyphs: List<Glyph>, mood: Mood, hold: FrameCount? = none }
 
 pub type Cue =
   | send
@@ -19,43 +19,41 @@ pub fn Cue.action(self) -> Action {
   // The claims about cues are stated by this function, so it needs its own.
   claim (result is :send) == (self is :send) and (result is :end) == (self is :end)
   claim if self is :receive(message) { result == :receive(message) }
-  claim (result is :hold) == (self is :draft) and (result is :start) == (self is :start)
+  claim (result is :draft) == (self is :draft) and (result is :start) == (self is :start)
 
   match self {
     :send => :send
     :receive(message) => :receive(message)
     :end => :end
-    :draft => :hold
+    :draft => :draft
     :start => :start
   }
 }
 
-// How long a hold or the dots last, in frames.
-pub type Wait = Int where 1 <= it <= 999_999_999
-
 // The other person is to be seen typing for so many frames before their message.
-pub data Dots { frames: Wait, line: Int }
+pub data Dots { frames: FrameCount, line: Int }
 
 // Some drafts, and the cue that they lead up to. `mood` and `line` are the cue's, and a start's
 // mood is that of the draft that it begins.
 pub data Passage { drafts: List<Draft>, cue: Cue, frame: Frame, mood: Mood, line: Int, dots: Dots? }
   where dots is none or cue is :receive(_)
 
-// What a passage takes over from the one above it.
+// When a passage's first stroke may come, which the cue above it decides.
 pub type Opening =
-  | after(hold: Frame)  // that of a cued draft, or 0
-  | started             // the first stroke is on the start's own frame
+  | free              // as soon as the typist is ready
+  | held(FrameCount)  // not until a cued draft's hold is over
+  | started           // on the start's own frame
 
 pub fn Passage.next_opening(self) -> Opening {
   match @cue {
     :start => :started
-    :draft => :after(@drafts[@drafts.size - 1].hold)
-    :send | :receive(_) | :end => :after(0)
+    :draft => if @drafts[@drafts.size - 1].hold is some(frames) { :held(frames) } else { :free }
+    :send | :receive(_) | :end => :free
   }
 }
 
-pub fn Opening.hold(self) -> Frame {
-  if self is :after(hold) { hold } else { 0 }
+pub fn Opening.hold(self) -> Int {
+  if self is :held(frames) { frames } else { 0 }
 }
 
 pub data Scene {
@@ -158,7 +156,7 @@ fn Parser.check_no_dots(self) {
   }
 }
 
-fn parse_wait(digits: Str) -> Wait? { Wait.of(try digits.parse_digits(10)) }
+fn parse_frame_count(digits: Str) -> FrameCount? { FrameCount.of(try digits.parse_digits(10)) }
 
 fn Parser.add_dots(edit self, digits: Str) {
   @check_no_dots()
@@ -166,7 +164,7 @@ fn Parser.add_dots(edit self, digits: Str) {
     fail @error("the dots can't come between the start on line {start.line} and its draft")
   }
 
-  frames = parse_wait(digits)
+  frames = parse_frame_count(digits)
     else fail @error("the dots last a whole number of frames from 1 to 999999999")
   @dots = Dots { frames, line: @line }
 }
@@ -190,11 +188,11 @@ fn Parser.add_hold(edit self, digits: Str) {
     fail @error("a hold can't come between the start on line {start.line} and its draft")
   }
 
-  hold =
-    parse_wait(digits) else fail @error("a hold is a whole number of frames from 1 to 999999999")
+  hold = parse_frame_count(digits)
+    else fail @error("a hold is a whole number of frames from 1 to 999999999")
 
   edit draft = @latest_draft() else fail @error("a hold has to follow a draft")
-  if draft.hold > 0 { fail @error("the draft above is already held") }
+  if draft.hold is not none { fail @error("the draft above is already held") }
   draft.hold = hold
 }
 

@@ -57,7 +57,7 @@ test "a hold belongs to the draft above it, cued or not" {
   scene = parse(
     "draft: a\nhold for 1\ndraft: b\ndraft 90: c\n# Wait.\n\nmood: sad\nfps: 25\nhold for 999999999"
   )
-  expect scene.passages[0].drafts.map(draft => Int(draft.hold)) == [1, 0, 999_999_999]
+  expect scene.passages[0].drafts.map(draft => draft.hold) == [some(1), none, some(999_999_999)]
 }
 
 test "a hold that's out of place or out of range is refused" {

@@ -36,11 +36,14 @@ pub data Message { glyphs: List<Glyph>, is_sent: Bool, frame: Int, replaces_dots
 
 pub data Film { messages: List<Message> = [], spans: List<Span> = [] }
 
+// Where a word is in the field: its glyphs are those from `start` up to `end`.
+data Word { start: Size, end: Size }
+
 type Phone {
   film: Film = Film {},
   field: Field = Field {},
   top_line: Int = 0,
-  swapped: Line? = none,               // the glyphs that autocorrect has put in
+  swapped: Word? = none,               // the word that autocorrect has put in
   showing: Map<Sprite, Size> = Map(),  // where each unfinished span is in the film
   last_touch: Size? = none,
   dots: Int? = none,  // the frame on which they appeared, until their message does
@@ -76,9 +79,9 @@ fn Phone.apply(edit self, stroke: Stroke, frame: Int) {
     }
     :autocorrect(replaced, word) => {
       start = @field.before.size - replaced
-      @swapped = Line { start, end: start + word.size }
+      @swapped = Word { start, end: start + word.size }
     }
-    :key(_) | :backspace | :cursor(_) | :hold | :end | :start => {}
+    :key(_) | :backspace | :cursor(_) | :draft | :end | :start => {}
   }
 
   @field.apply(stroke.action)
@@ -106,7 +109,7 @@ fn Phone.show_touch(edit self, action: Action, frame: Int, rate: Rate) {
     :key(glyph) => (:key(glyph), 100)
     :backspace => (:backspace, 100)
     :cursor(_) => (:slide, 300)
-    :autocorrect(_, _) | :hold | :send | :receive(_) | :end | :start => return
+    :autocorrect(_, _) | :draft | :send | :receive(_) | :end | :start => return
   }
 
   if @last_touch is some(at) and @film.spans[at].until is some(until) and until > frame {
@@ -182,7 +185,7 @@ fn Phone.sprites(edit self) -> List<Sprite> {
 fn highlight(
   glyphs: [Glyph],
   metrics: [Metric],
-  word: Line,
+  word: Word,
   line: Line,
   row: Int,
   direction: Direction,

@@ -7,7 +7,7 @@ import ./scene { Cue, Draft, Opening }
 
 // What the passage above left behind: the field, the frame of its cue, and how the next passage has
 // to open. The defaults are for a scene's first passage.
-pub data Handover { field: Field = Field {}, frame: Int = -1, opening: Opening = :after(0) }
+pub data Handover { field: Field = Field {}, frame: Int = -1, opening: Opening = :free }
 
 // What a passage asks, and what the one above left behind. The seed and the frame of the passage's
 // own cue are left out on purpose, so that the earliest frame can't depend on them.

@@ -35,14 +35,14 @@ fn Manner.patience(self, mood: Mood, field: Field) -> Int {
 }
 
 // What's in the field when the cue after `drafts` comes.
-pub spec fn last_draft(start: Field, drafts: [Draft]) -> [Glyph] {
-  if drafts.size == 0 { start.before + start.after } else { drafts[drafts.size - 1].glyphs }
+pub spec fn last_draft(initial: Field, drafts: [Draft]) -> [Glyph] {
+  if drafts.size == 0 { initial.before + initial.after } else { drafts[drafts.size - 1].glyphs }
 }
 
 // Replaying the recording shows the drafts and the cue, and no others. If the cue is to send, it
 // sends the last draft, and otherwise it leaves that in the field. A cued draft is its own cue.
 pub spec fn follows_script(recording: Recording, drafts: [Draft], cue: Cue) -> Bool {
-  message = last_draft(recording.start, drafts)
+  message = last_draft(recording.initial, drafts)
   left = recording.field.before + recording.field.after
   recording.drafts() == drafts.map(draft => draft.glyphs)
     and (if cue is :draft {
@@ -57,18 +57,20 @@ pub spec fn follows_script(recording: Recording, drafts: [Draft], cue: Cue) -> B
     }
 }
 
-pub fn Typist.play(edit self, start: Field, drafts: [Draft], cue: Cue) -> Recording {
+pub fn Typist.play(edit self, initial: Field, drafts: [Draft], cue: Cue) -> Recording {
   require cue is not :draft or drafts.size > 0
-  claim result.start == start and follows_script(result, drafts, cue)
+  claim result.initial == initial and follows_script(result, drafts, cue)
   claim result.strokes.last()?.action == cue.action()
 
-  var recording = Recording(start)
+  var recording = Recording(initial)
   for at, draft in drafts {
-    invariant recording.start == start and recording.sent().size == 0 and recording.cues().size == 0
+    invariant recording.initial == initial
+      and recording.sent().size == 0
+      and recording.cues().size == 0
     invariant recording.drafts() == drafts[..at].map(done => done.glyphs)
 
     @revise(edit recording, draft)
-    recording.add(:hold, :script)
+    recording.add(:draft, :script)
   }
 
   if cue is not :draft { recording.add(cue.action(), :script) }

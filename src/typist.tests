@@ -22,7 +22,7 @@ fn keys(script: Str, manner: Manner) -> Text {
       :backspace => "<"
       :cursor(position) => "[{position}]"
       :autocorrect(_, word) => "({word.join("")})"
-      :hold => "/"
+      :draft => "/"
       :send | :receive(_) | :end | :start => "!"
     })
     .join("")

@@ -2,14 +2,8 @@ import random
 import unicode
 import ./log_reader { Row, characters, replay }
 import ./mood { Mood }
-import ./performance
+import ./pipeline { log_of }
 import ./samples { Keys, Piece, Sample, phrase, with_dots }
-import ./scene
-
-fn log_of(script: Str, seed: Int) -> Text {
-  parsed = scene.parse(script)
-  write(performance.perform(parsed, seed), parsed.rate)
-}
 
 // The drafts and cues that the log amounts to, written as lines of a scene.
 fn story_of(rows: [Row]) -> List<Text> {

@@ -1,9 +1,7 @@
 import unicode
 import ./mood { Mood }
+import ./pipeline { takes_of }
 import ./samples { Fps, Piece, Sample, phrase, refusal }
-import ./scene
-
-fn takes_of(script: Str, seed: Int = 1) -> List<Take> { perform(scene.parse(script), seed) }
 
 // The frame that the command suggests when the script's last cue is too early.
 fn earliest_frame(script: Str, seed: Int = 1) -> Int {

@@ -1,11 +1,6 @@
-import ./performance
+import ./pipeline { svg_of }
 import ./samples { Piece, phrase }
 import ./scene
-
-fn svg_of(script: Str) -> Text {
-  parsed = scene.parse(script)
-  draw(parsed, screen.film(performance.perform(parsed, 1), parsed.rate))
-}
 
 test "text from the scene can't become markup" {
   svg = svg_of("contact: <b>\nclock: <i>\nreceive 0: <script>&\ndraft: <u>\nsend 99")

@@ -1,7 +1,7 @@
 // Generated scenes, for the tests of several modules.
 import ./mood { Mood }
 import ./performance { TooLate }
-import ./scene
+import ./pipeline
 
 pub table Piece | text: Str {
   i             | "I"
@@ -144,6 +144,6 @@ pub fn with_dots(script: Str, lengths: [u8]) -> Text {
 
 // The frame that the command names if it refuses the scene.
 pub fn refusal(script: Str, seed: Int) -> Int? {
-  _ = performance.perform(scene.parse(script), seed) catch TooLate(late) { return late.earliest }
+  _ = pipeline.play(script, seed) catch TooLate(late) { return late.earliest }
   none
 }

@@ -1,10 +1,6 @@
-import ./key_log
 import ./log_reader { Row }
-import ./performance
+import ./pipeline { film_of }
 import ./samples { Sample, with_dots }
-import ./scene
-
-fn takes_of(script: Str, seed: Int) -> List<Take> { performance.perform(scene.parse(script), seed) }
 
 fn Film.at(self, frame: Int) -> List<Sprite> {
   @spans
@@ -97,10 +93,9 @@ fn check_frame(sprites: [Sprite], row: Row, message_count: Int, dots: Int?) {
 }
 
 fn check_against_log(script: Str, seed: Int) {
-  parsed = scene.parse(script)
-  takes = performance.perform(parsed, seed)
-  shot = film(takes, parsed.rate)
-  var rows = log_reader.replay(key_log.write(takes, parsed.rate))
+  played = pipeline.play(script, seed)
+  shot = played.film()
+  var rows = log_reader.replay(played.log())
   if rows[0].frame > 0 {
     rows.insert(0, Row { ..rows[0], frame: 0, event: "", field: [], cursor: 0 })
   }
@@ -148,7 +143,7 @@ test "the screen agrees with the log in every frame of any scene" (sample: Sampl
 test "the dots are on screen from their frame until their message, and at no other time" {
   script = "dots for 9\nreceive 5: a\ndots for 9\nreceive 7: b\ndots for 2\nreceive 12: c\nend 20"
   check_against_log(script, 1)
-  shot = film(takes_of(script, 1), Rate.standard())
+  shot = film_of(script, 1)
   expect List
       .filled_by(25, frame => frame)
       .filter(frame => shot.at(frame).any(sprite => sprite is :conversation(_, _, some(_))))
@@ -159,8 +154,7 @@ test "the dots change nothing on the screen but the conversation" (length: u8, s
   // They may come while a key is down, or a swapped word is highlighted.
   plain = "words: worry\ndraft: so sorry about that\nreceive 250: Well?"
   spans = [plain, with_dots(plain, [length])].map(script => {
-    film(takes_of(script, seed), Rate.standard()).spans
-      .filter(span => span.sprite is not :conversation(_, _, _))
+    film_of(script, seed).spans.filter(span => span.sprite is not :conversation(_, _, _))
   })
 
   expect spans[0] == spans[1]
@@ -175,28 +169,27 @@ test "a cursor between two lines is at the start of the second" {
   (first, second) = ("W".repeat(16), "WWW and so on and so on")
   script = "draft: {first} {second}\ndraft: {first} MMM {second}\nsend 9000"
   check_against_log(script, 1)
-  expect film(takes_of(script, 1), Rate.standard()).spans
+  expect film_of(script, 1).spans
     .any(span => span.from > 0 and span.sprite == :caret(0, 0) and span.until is not none)
 }
 
 test "a bubble appears on its cued frame" {
-  shot = film(takes_of(quarrel, 1), Rate.standard())
+  shot = film_of(quarrel, 1)
   expect [0, 1499, 1500].map(frame => shot.message_count_at(frame)) == [[1], [1], [2]]
   expect shot.messages.map(message => message.is_sent) == [false, true]
 }
 
 test "a long draft scrolls to keep the cursor in view" {
   middle = " and so on".repeat(40)
-  takes =
-    takes_of("draft: First{middle} last\nreceive 5000: ?\ndraft: Once{middle} last\nend 6000", 1)
-  shot = film(takes, Rate.standard())
+  shot =
+    film_of("draft: First{middle} last\nreceive 5000: ?\ndraft: Once{middle} last\nend 6000", 1)
   expect shot.text_at(5000).ends_with("last") and not shot.text_at(5000).contains("First")
   expect shot.text_at(6000).starts_with("Once") and not shot.text_at(6000).contains("last")
   expect shot.at(6000).has(:input(5, false)) and shot.at(6000).has(:caret(4, 2390))
 }
 
 test "a swapped word is highlighted until it's repaired" {
-  shot = film(takes_of("words: worry\ndraft: so sorry\nsend 300", 1), Rate.standard())
+  shot = film_of("words: worry\ndraft: so sorry\nsend 300", 1)
   [span] = shot.spans.filter(span => span.sprite is :highlight(_, _, _)) else panic("expected one")
   expect span.sprite == :highlight(0, 1334, 2444) and shot.text_at(span.from) == "so worry"
   expect span.until is some(frame) and shot.text_at(frame) == "so worr"
@@ -204,7 +197,7 @@ test "a swapped word is highlighted until it's repaired" {
 }
 
 test "a line that reads to the left starts at the right, and so do its caret and its highlight" {
-  shot = film(takes_of("words: מצטבר\ndraft: אני מצטער\nsend 300", 1), Rate.standard())
+  shot = film_of("words: מצטבר\ndraft: אני מצטער\nsend 300", 1)
   [span] = shot.spans.filter(span => span.sprite is :highlight(_, _, _)) else panic("expected one")
   (word, width) = (units(log_reader.characters("מצטבר")), units(log_reader.characters("אני מצטבר")))
   expect span.sprite == :highlight(0, reach - width, word)
@@ -223,7 +216,7 @@ test "a highlight is behind the text that's drawn on its row, whichever way that
   tail = typed.repeat(repeats % 10)
   draft = "{filler.repeat(words_before % 40)}{typed}{tail} {filler}"
   script = "words: {listed}{tail}\ndraft: {draft}\nsend 9000"
-  shot = film(takes_of(script, seed), Rate.standard())
+  shot = film_of(script, seed)
   highlights = shot.spans.filter(span => span.sprite is :highlight(_, _, _))
   expect highlights.size > 0
   for span in highlights {
@@ -243,7 +236,7 @@ test "a swapped word that runs against the text doesn't put a highlight behind o
     ("worry", "שלום I am sorry", 327, "שלום I am worry"),
     ("חלום", "She said תודה רבה שלום", 385, "She said תודה רבה חלום"),
   )
-  shot = film(takes_of("words: {listed}\ndraft: {draft}\nsend 600", 1), Rate.standard())
+  shot = film_of("words: {listed}\ndraft: {draft}\nsend 600", 1)
   expect shot.text_at(frame) == shown and shot.at(frame).has(:suggestion(listed, true))
   expect not shot.spans.any(span => span.sprite is :highlight(_, _, _))
 }

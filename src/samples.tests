@@ -142,6 +142,15 @@ pub fn with_dots(script: Str, lengths: [u8]) -> Text {
   dotted
 }
 
+// Splits a cue, a hold or the dots around its number.
+pub fn split_number(line: Str) -> (Text, Int, Text)? {
+  (head, rest) = line.cut(':')
+  (name, digits) = head.cut_last(' ')
+  ("{name}", try (try digits).to_int(), rest.map(text => ":{text}") else "")
+}
+
+pub fn is_cue(name: Str) -> Bool { name is not "hold for" | "dots for" }
+
 // The frame that the command names if it refuses the scene.
 pub fn refusal(script: Str, seed: Int) -> Int? {
   _ = pipeline.play(script, seed) catch TooLate(late) { return late.earliest }

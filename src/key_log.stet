@@ -4,6 +4,7 @@ import ./field { Action, Field }
 import ./frames { Rate }
 import ./performance { Take }
 import ./recording { Reason }
+import ./timeline
 
 data Cells { event: Text, text: Text = "", number: Text = "" }
 
@@ -33,17 +34,16 @@ pub fn write(takes: [Take], rate: Rate) -> Text {
   // The writer for spreadsheets would put a quote before a key such as =, and spoil a replay.
   var writer = csv.Writer.for_programs(',', :lf), field = Field {}
   writer.write_row(["frame", "seconds", "event", "text", "number", "reason"])
-  for played in takes {
-    for at, stroke in played.recording.strokes {
-      if played.dots_before(at) is some(frame) {
-        writer.write_row(row(frame, rate, Cells { event: "dots" }, :script))
-      }
+  for (frame, event) in timeline.events(takes) {
+    match event {
+      :dots => writer.write_row(row(frame, rate, Cells { event: "dots" }, :script))
+      :stroke(stroke) => {
+        if cells_for(stroke.action, field) is some(cells) {
+          writer.write_row(row(frame, rate, cells, stroke.reason))
+        }
 
-      if cells_for(stroke.action, field) is some(cells) {
-        writer.write_row(row(played.frames[at], rate, cells, stroke.reason))
+        field.apply(stroke.action)
       }
-
-      field.apply(stroke.action)
     }
   }
 

@@ -15,12 +15,6 @@ pub data Take { recording: Recording, frames: List<Int>, manner: Manner, dots: E
 // The dots appear on `frame`, and `before` is the first stroke on a later one.
 pub data Entrance { frame: Int, before: Int }
 
-// The frame of the dots, if they're the last thing to come before the stroke `at`.
-pub fn Take.dots_before(self, at: Int) -> Int? {
-  dots = try @dots
-  if dots.before == at { dots.frame } else { none }
-}
-
 // The typist can't make the passage's cue, and `earliest` is the first frame that would do.
 // `done` has the takes of the passages before it.
 pub data TooLate { passage: Passage, earliest: Int, done: ProofOnly<List<Take>> }

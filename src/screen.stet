@@ -3,6 +3,7 @@ import ./field { Action, Field, Glyph }
 import ./frames { Rate }
 import ./performance { Take }
 import ./recording { Stroke }
+import ./timeline
 import ./typeset { Direction, Line, Metric, total_width }
 
 // The room for text in the field, in typeset's units. With more lines than this, the field scrolls.
@@ -52,17 +53,14 @@ type Phone {
 pub fn film(takes: [Take], rate: Rate) -> Film {
   var phone = Phone {}
   phone.show(0)
-  for played in takes {
-    for at, stroke in played.recording.strokes {
-      if played.dots_before(at) is some(frame) {
-        phone.dots = frame
-        phone.show(frame)
-      }
-
-      phone.apply(stroke, played.frames[at])
-      phone.show(played.frames[at])
-      phone.show_touch(stroke.action, played.frames[at], rate)
+  for (frame, event) in timeline.events(takes) {
+    match event {
+      :dots => phone.dots = frame
+      :stroke(stroke) => phone.apply(stroke, frame)
     }
+
+    phone.show(frame)
+    if event is :stroke(stroke) { phone.show_touch(stroke.action, frame, rate) }
   }
 
   phone.film

@@ -67,6 +67,10 @@ pub data Scene {
 
 pub data ScriptError { line: Int, message: Text }
 
+// A line whose place in the scene matters, as a setting's doesn't. A cued draft is two steps. The
+// numbers are still as they were written, so a line that's out of place is refused for that first.
+type Step = draft(text: Str) | cue(cue: Cue, frame: Str) | hold(frames: Str) | dots(frames: Str)
+
 type Parser {
   scene: Scene,
   line: Int = 0,
@@ -108,22 +112,22 @@ fn Parser.read_line(edit self, line: Str) {
           + "A text which begins with a digit needs a space before it"
       )
     }
-    (["draft"], some(text)) => @add_draft(text)
+    (["draft"], some(text)) => @add(:draft(text))
     (["draft", frame], some(text)) => {
-      @add_draft(text)
-      @add_cue(:draft, frame)
+      @add(:draft(text))
+      @add(:cue(:draft, frame))
     }
-    (["send", frame], none) => @add_cue(:send, frame)
-    (["receive", frame], some(text)) => @add_cue(:receive(glyphs_of(text)), frame)
-    (["end", frame], none) => @add_cue(:end, frame)
-    (["start", frame], none) => @add_cue(:start, frame)
+    (["send", frame], none) => @add(:cue(:send, frame))
+    (["receive", frame], some(text)) => @add(:cue(:receive(glyphs_of(text)), frame))
+    (["end", frame], none) => @add(:cue(:end, frame))
+    (["start", frame], none) => @add(:cue(:start, frame))
     (["send" | "receive" | "end" | "start", ..], _) => {
       fail @error("a cue is written as `send 240`, `receive 240: text`, `start 240` or `end 240`")
     }
     (["draft", ..], _) => fail @error("a draft is written as `draft: text` or `draft 240: text`")
-    (["hold", "for", frames], none) => @add_hold(frames)
+    (["hold", "for", frames], none) => @add(:hold(frames))
     (["hold", ..], _) => fail @error("a hold is written as `hold for 48`")
-    (["dots", "for", frames], none) => @add_dots(frames)
+    (["dots", "for", frames], none) => @add(:dots(frames))
     (["dots", ..], _) => fail @error("the dots are written as `dots for 48`")
     (["mood"], some(name)) => @set_mood(name)
     (["words"], some(words)) => @add_words(words)
@@ -143,51 +147,57 @@ fn Parser.open_start(self) -> edit Passage? {
   if passage.cue is :start and @drafts.is_empty() { passage } else { none }
 }
 
-fn needs_draft(start: Passage) -> ScriptError {
-  ScriptError {
-    line: start.line,
-    message: "a start has to be followed by a draft that changes the field's text",
+// What may follow a `dots for` or a `start`. `next` is none at the end of the file.
+fn Parser.check_order(self, next: Step?) {
+  // The dots have to be followed by their message.
+  if @dots is some(dots) and next is not some(:cue(:receive(_), _)) {
+    fail ScriptError { line: dots.line, message: "the dots have to be followed by a receive" }
+  }
+
+  // A start has to be followed by a draft that changes the field.
+  start = @open_start() else return
+  match next {
+    some(:draft(text)) if text != @text => {}
+    some(:hold(_)) => {
+      fail @error("a hold can't come between the start on line {start.line} and its draft")
+    }
+    some(:dots(_)) => {
+      fail @error("the dots can't come between the start on line {start.line} and its draft")
+    }
+    some(:draft(_) | :cue(_, _)) | none => {
+      message = "a start has to be followed by a draft that changes the field's text"
+      fail ScriptError { line: start.line, message }
+    }
   }
 }
 
-fn Parser.check_no_dots(self) {
-  if @dots is some(dots) {
-    fail ScriptError { line: dots.line, message: "the dots have to be followed by a receive" }
+fn Parser.add(edit self, take step: Step) {
+  @check_order(step)
+  match take step {
+    :draft(text) => @add_draft(text)
+    :cue(cue, frame) => @add_cue(cue, frame)
+    :hold(frames) => @add_hold(frames)
+    :dots(frames) => @add_dots(frames)
   }
 }
 
 fn parse_frame_count(digits: Str) -> FrameCount? { FrameCount.of(try digits.parse_digits(10)) }
 
 fn Parser.add_dots(edit self, digits: Str) {
-  @check_no_dots()
-  if @open_start() is some(start) {
-    fail @error("the dots can't come between the start on line {start.line} and its draft")
-  }
-
   frames = parse_frame_count(digits)
     else fail @error("the dots last a whole number of frames from 1 to 999999999")
   @dots = Dots { frames, line: @line }
 }
 
 fn Parser.add_draft(edit self, text: Str) {
-  @check_no_dots()
-  (mood, is_change) = (@mood, text != @text)
-  if edit @open_start() is some(start) {
-    if not is_change { fail needs_draft(start) }
-    start.mood = mood
-  }
-
-  @drafts.push(Draft { glyphs: glyphs_of(text), mood: @mood })
+  mood = @mood
+  if edit @open_start() is some(start) { start.mood = mood }
+  @drafts.push(Draft { glyphs: glyphs_of(text), mood })
   @last_draft_line = @line
   @text = text
 }
 
 fn Parser.add_hold(edit self, digits: Str) {
-  @check_no_dots()
-  if @open_start() is some(start) {
-    fail @error("a hold can't come between the start on line {start.line} and its draft")
-  }
-
   hold = parse_frame_count(digits)
     else fail @error("a hold is a whole number of frames from 1 to 999999999")
 
@@ -204,8 +214,6 @@ fn Parser.latest_draft(self) -> edit Draft? {
 }
 
 fn Parser.add_cue(edit self, take cue: Cue, digits: Str) {
-  if cue is not :receive(_) { @check_no_dots() }
-  if @open_start() is some(start) { fail needs_draft(start) }
   frame = digits.parse_digits(10).map(number => Frame.of(number)) else none
   some(cued) = frame else fail @error("a frame is a whole number from 0 to 999999999")
   if @scene.passages.last() is some(previous) and cued <= previous.frame {
@@ -269,8 +277,7 @@ fn layout_problem(error: keyboard.LayoutError) -> Text {
 }
 
 fn Parser.finish(take self) -> Scene {
-  @check_no_dots()
-  if @open_start() is some(start) { fail needs_draft(start) }
+  @check_order(none)
   if not @drafts.is_empty() {
     message = "this draft needs a cue after it, such as `send 240` or `end 240`"
     fail ScriptError { line: @last_draft_line, message }

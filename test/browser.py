@@ -3,13 +3,11 @@
 import bisect
 import csv
 import dataclasses
-import json
 import os
 import pathlib
 import re
 import subprocess
 import unicodedata
-from xml.etree import ElementTree
 
 import chromium
 
@@ -251,19 +249,13 @@ def check_pulse(drawn, fps):
                 assert max(opacities) - min(opacities) > 0.3, f"a dot is still, from frame {first}"
 
 
-def run_in_svg(script):
-    svg = pathlib.Path("phone.svg").read_text(encoding="utf-8")
-    probed = pathlib.Path("probed.svg").absolute()
-    probed.write_text(svg.replace("</svg>", f"<script><![CDATA[{script}]]></script></svg>"), encoding="utf-8")
-    command = ["chromium", "--headless", "--user-data-dir=profile", "--dump-dom", probed.as_uri()]
-    if os.geteuid() == 0:
-        command.append("--no-sandbox")  # Chromium won't otherwise start as root.
-    page = subprocess.run(command, check=True, capture_output=True, timeout=300).stdout
-    return json.loads(ElementTree.fromstring(page).text)
+def open_with_probe(tab, svg):
+    tab.open_paused(svg)
+    tab.evaluate((HERE / "probe.js").read_text(encoding="utf-8"))
 
 
-def probe(times):
-    return run_in_svg((HERE / "probe.js").read_text(encoding="utf-8").replace("TIMES.map", f"{times}.map"))
+def measure_frames(tab, frames, fps):
+    return tab.evaluate_at([frame * 1000 / fps for frame in frames], "measureFrame()")
 
 
 def draw(scene):
@@ -271,28 +263,28 @@ def draw(scene):
     return pathlib.Path("phone.svg").absolute()
 
 
-def check_widths():
+def check_widths(tab):
     """Puts each character in a bubble, with its accent joined and apart, and sees that none is stretched."""
     ranges = "".join(chr(code) for first, last in ALPHABETS for code in range(ord(first), ord(last) + 1))
     characters = [each for each in ranges + MARKS if each.isprintable()]
     messages = [unicodedata.normalize(form, each) for form in ("NFC", "NFD") for each in characters]
     scene = pathlib.Path("alphabets.scene")
     scene.write_text("".join(f"receive {at}: {text}\n" for at, text in enumerate(messages)), encoding="utf-8")
-    draw(scene)
-    widths = run_in_svg((HERE / "widths.js").read_text(encoding="utf-8"))
+    open_with_probe(tab, draw(scene))
+    widths = tab.evaluate("measureWidths()")
     assert [text for text, _, _ in widths] == messages
     wrong = [text for text, given, natural in widths if abs(given - natural) > 0.1]
     assert not wrong, f"{len(wrong)} characters have the wrong width: {' '.join(wrong)}"
 
 
-def draw_and_replay(scene):
-    draw(scene)
+def replay_log():
     with open("keys.csv", encoding="utf-8", newline="") as log:
         return replay(csv.DictReader(log))
 
 
-def check(scene):
-    states = draw_and_replay(scene)
+def check(tab, scene):
+    open_with_probe(tab, draw(scene))
+    states = replay_log()
 
     # A long scene is only looked at around each stroke.
     changes = [state.frame for state in states]
@@ -302,11 +294,11 @@ def check(scene):
         frames = sorted({max(frame + step, 0) for frame in changes for step in (-1, 0, 1)})
 
     fps = float(re.search(r"^fps: (.*)", scene.read_text(encoding="utf-8"), re.M)[1])
-    drawn = probe([frame * 1000 / fps for frame in frames])
-    for label in drawn["labels"]:
+    drawn = measure_frames(tab, frames, fps)
+    for label in tab.evaluate("measureLabels()"):
         assert is_inside(label, SCREEN), f"{scene.name}: {label} is off the screen"
         check_order([label], label["text"])
-    for frame, seen in zip(frames, drawn["frames"], strict=True):
+    for frame, seen in zip(frames, drawn, strict=True):
         state = states[bisect.bisect_right(changes, frame) - 1]
         try:
             check_field(seen, state)
@@ -319,11 +311,12 @@ def check(scene):
         except AssertionError as error:
             raise AssertionError(f"{scene.name}, frame {frame}: {error}") from error
     if len(frames) > changes[-1]:
-        check_pulse(drawn["frames"], fps)
+        check_pulse(drawn, fps)
 
 
 if __name__ == "__main__":
     chromium.skip_if_missing()
-    check_widths()
-    for each in SCENES:
-        check(each)
+    with chromium.Tab() as browser:
+        check_widths(browser)
+        for each in SCENES:
+            check(browser, each)

@@ -1,4 +1,4 @@
-"""Drives Chromium through its debugging pipe, for the scripts that open an SVG just as it was saved."""
+"""Drives Chromium through its debugging pipe, so that a script can open an SVG just as it was saved."""
 import base64
 import json
 import os
@@ -45,15 +45,18 @@ class Tab:
         self.process.stdin.write(json.dumps(request).encode() + b"\0")
         self.process.stdin.flush()
         while True:
-            while b"\0" not in self.unread:
-                more = self.process.stdout.read1()
-                assert more, f"Chromium stopped during {method}"
-                self.unread += more
-            message, self.unread = self.unread.split(b"\0", 1)
-            reply = json.loads(message)
+            reply = json.loads(self.read_message())
             if reply.get("id") == self.calls:
                 assert "result" in reply, reply
                 return reply["result"]
+
+    def read_message(self):
+        pieces = [self.unread]
+        while b"\0" not in pieces[-1]:
+            pieces.append(self.process.stdout.read1())
+            assert pieces[-1], "Chromium has stopped"
+        message, self.unread = b"".join(pieces).split(b"\0", 1)
+        return message
 
     def evaluate(self, expression):
         reply = self.call("Runtime.evaluate", expression=expression, awaitPromise=True, returnByValue=True)
@@ -75,9 +78,14 @@ class Tab:
         self.call("Animation.setPlaybackRate", playbackRate=0)
         self.open(pathlib.Path(path).absolute().as_uri())
         self.evaluate("(window.paused = document.getAnimations()).forEach(each => each.pause())")
+        self.evaluate("window.seek = ms => paused.forEach(each => each.currentTime = ms)")
 
     def seek(self, ms):
-        self.evaluate(f"paused.forEach(each => each.currentTime = {ms})")
+        self.evaluate(f"seek({ms})")
+
+    def evaluate_at(self, times, expression):
+        """Gives the expression's value at each time. It's one call, so that nothing is painted between them."""
+        return json.loads(self.evaluate(f"JSON.stringify({times}.map(ms => (seek(ms), {expression})))"))
 
     def screenshot(self, **options):
         return base64.b64decode(self.call("Page.captureScreenshot", **options)["data"])

@@ -1,8 +1,26 @@
-// browser.py puts this in the SVG. It seeks to each of TIMES, and reports what the browser has
-// drawn there, in the phone's pixels.
-const root = document.documentElement;
-root.setAttribute('width', 390);
-root.setAttribute('height', 844);
+// Measures what the browser has drawn. It's evaluated in an open SVG, in a window of the phone's
+// size, so every length is in the phone's pixels.
+
+// The SVG only gives a class to what its styles need, and the tests read it just as it's saved. So
+// most parts are known by something in their drawing that no other part has. If that changes in
+// picture.stet or keypad.stet, it has to change here too.
+const parts = {
+  // Of the rectangles that come and go, only the field has a border.
+  field: '.phone > g > rect[stroke]',
+  // The word above the keys is stretched to a length too, but it's centred.
+  line: '.phone > g > text[textLength]:not([text-anchor="middle"])',
+  // The only other rectangle that's see-through is the veil over the keys, whose opacity is .7.
+  highlight: 'rect[opacity=".55"]',
+  // Nothing else in the tests' scenes is so thin, not even a key.
+  caret: 'rect[width="2"]',
+  // A message is drawn once, among the definitions, and then placed wherever it's in view.
+  bubble: 'use',
+  dots: '.dots',
+  // This is the width of the slot above the keys, whose word is the next element.
+  suggestion: '.phone > g > rect[width="162"]',
+  // The header's and the keys' text never comes or goes, so it's in no group of its own.
+  label: '.phone > text',
+};
 
 const all = (selector, within = document) => [...within.querySelectorAll(selector)];
 const visible = selector => all(selector).filter(each => getComputedStyle(each).visibility == 'visible');
@@ -41,19 +59,27 @@ function dots(group) {
 const suggestion = slot => ({ word: line(slot.nextElementSibling), ...box(slot) });
 const caret = bar => ({ opacity: Number(getComputedStyle(bar.parentNode).opacity), ...box(bar) });
 
-const animations = document.getAnimations();
-for (const animation of animations) animation.pause();
-const frames = TIMES.map(time => {
-  for (const animation of animations) animation.currentTime = time;
+function measureFrame() {
   return {
-    fields: visible('.phone > g > rect[stroke]').map(field => box(field)),
-    lines: visible('.phone > g > text[textLength]:not([text-anchor="middle"])').map(text => line(text)),
-    highlights: visible('rect[opacity=".55"]').map(highlight => box(highlight)),
-    carets: visible('rect[width="2"]').map(caret),
-    bubbles: visible('use').map(bubble),
-    dots: visible('.dots').map(dots),
-    suggestions: visible('.phone > g > rect[width="162"]').map(suggestion),
+    fields: visible(parts.field).map(field => box(field)),
+    lines: visible(parts.line).map(text => line(text)),
+    highlights: visible(parts.highlight).map(highlight => box(highlight)),
+    carets: visible(parts.caret).map(caret),
+    bubbles: visible(parts.bubble).map(bubble),
+    dots: visible(parts.dots).map(dots),
+    suggestions: visible(parts.suggestion).map(suggestion),
   };
-});
-const labels = all('.phone > text').map(text => line(text));
-root.textContent = JSON.stringify({ frames, labels });
+}
+
+const measureLabels = () => all(parts.label).map(text => line(text));
+
+// Each bubble's text, the width that the SVG gives it, and the width that it has in the font.
+function measureWidths() {
+  const pen = new OffscreenCanvas(1, 1).getContext('2d');
+  pen.font = '1000px Arial, "Liberation Sans"';
+  return all('defs text').map(text => [
+    text.textContent,
+    Number(text.getAttribute('textLength')),
+    (pen.measureText(text.textContent.normalize()).width * 17) / 1000,
+  ]);
+}

@@ -4,10 +4,10 @@ import pathlib
 import random
 
 import chromium
-from browser import check_highlights, draw_and_replay, probe, readings, rows_of
+from browser import check_highlights, draw, measure_frames, open_with_probe, readings, replay_log, rows_of
 
 
-def check_swaps(seed):
+def check_swaps(tab, seed):
     """Has words swapped among others of both directions, numbers and marks, at the end and in the middle."""
     rng = random.Random(seed)
     alphabets = ["abdehilmnorst", "אבדהולמנעקרשת", "ابتحدرسعلمنهي", "0123456789"]
@@ -26,14 +26,16 @@ def check_swaps(seed):
             before, listed, after = phrase(), word(rng.randint(4, 6)), rng.choice(["", " " + phrase()])
             typed = listed[0] + listed[2:]
             print(f"words: {listed}\ndraft: {before}{after}\ndraft: {before}{typed}{after}\nsend {at}000", file=file)
-    states = [state for state in draw_and_replay(scene) if state.swapped]
+    open_with_probe(tab, draw(scene))
+    states = [state for state in replay_log() if state.swapped]
     assert len(states) >= 25
-    for state, seen in zip(states, probe([state.frame * 1000 / 24 for state in states])["frames"], strict=True):
+    for state, seen in zip(states, measure_frames(tab, [state.frame for state in states], 24), strict=True):
         rows = rows_of(seen["fields"][0], seen["lines"])
         text = "".join(state.field)
         check_highlights(seen, state, rows, next(each for each in readings(rows, text, 0) if each[-1] == len(text)))
 
 
 chromium.skip_if_missing()
-for each in range(4):
-    check_swaps(each)
+with chromium.Tab() as browser:
+    for each in range(4):
+        check_swaps(browser, each)

@@ -3,7 +3,7 @@
 import pathlib
 
 import chromium
-from browser import draw
+from program import draw
 
 TALL_MESSAGE = "receive 0:" + " I kept a seat for you." * 12 + "\n"
 TALL_MESSAGE += "".join(f"receive {frame}: Well?\n" for frame in range(10, 80, 10))

@@ -9,10 +9,7 @@ import threading
 import time
 
 import chromium
-from browser import draw
-
-HERE = pathlib.Path(__file__).parent
-EXAMPLE = HERE.parent / "examples" / "apology.scene"
+from program import EXAMPLE, SCENES, draw
 
 # Where each visible group comes among all of the groups.
 VISIBLE = """[...document.querySelectorAll('g')]
@@ -141,6 +138,6 @@ def check_opening_is_not_skipped():
 chromium.skip_if_missing()
 check_large_file()
 check_slow_server()
-for each in (EXAMPLE, HERE / "scenes" / "dots.scene", HERE / "scenes" / "crowded.scene"):
+for each in (EXAMPLE, SCENES / "dots.scene", SCENES / "crowded.scene"):
     check_stalls(each)
 check_opening_is_not_skipped()

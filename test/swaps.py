@@ -4,7 +4,10 @@ import pathlib
 import random
 
 import chromium
-from browser import check_highlights, draw, measure_frames, open_with_probe, readings, replay_log, rows_of
+from checks import check_highlights, readings, rows_of
+from log_reader import replay_log
+from probe import measure_frames, open_with_probe
+from program import draw
 
 
 def check_swaps(tab, seed):

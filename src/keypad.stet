@@ -1,6 +1,7 @@
 // Draws the on-screen keyboard, and what a thumb does to it. Lengths are in pixels.
 import markup
 import unicode
+import ./display { font_size, screen_height, screen_middle, screen_width }
 import ./field { glyphs_of }
 import ./keyboard { Key, Layout, is_capital }
 import ./screen { Touch }
@@ -11,7 +12,10 @@ pub const top = 544
 // The suggestions come first, which leaves room for a pressed key to pop up without hiding the
 // field.
 const keys_top = top + 48
-const keys_height = 162  // for all of the layout's rows
+const keys_height = 162              // for all of the layout's rows
+const keys_width = screen_width - 2  // which leaves a pixel on each side
+const letter_size = 22               // the font size of a key's character
+const suggestion_baseline = 22       // from the top of its slot
 const key_color = "#6b6b6e"
 const control_color = "#464649"
 const pressed_color = "#a4a4a9"
@@ -29,10 +33,10 @@ const return_key = Cap { x: 338, y: bottom_row_top, width: 48, height: 43 }
 // The cap from `left` to `right`, which count half keys from the middle of the keyboard.
 fn cap_at(layout: Layout, row: Int, left: Int, right: Int) -> Cap {
   (half_keys, rows) = (2 * keys_across(layout), layout.row_sizes.size)
-  width = (right - left) * 388 / half_keys
-  gap = min(6, 388 / half_keys)
+  width = (right - left) * keys_width / half_keys
+  gap = min(6, keys_width / half_keys)
   Cap {
-    x: 195 + left * 388 / half_keys + gap / 2,
+    x: screen_middle + left * keys_width / half_keys + gap / 2,
     y: keys_top + row * keys_height / rows,
     width: width - gap,
     height: keys_height * 4 / (5 * rows),
@@ -81,19 +85,20 @@ fn Cap.with_icon(self, color: Str, icon: Icon) -> Html {
 }
 
 pub fn draw(layout: Layout) -> Html {
-  letters = layout.keys.map(key => letter_key(layout, key).with_label(key_color, key.glyph, 22))
+  letters =
+    layout.keys.map(key => letter_key(layout, key).with_label(key_color, key.glyph, letter_size))
   controls = [
     shift_key(layout).with_icon(control_color, :shift),
     backspace_key(layout).with_icon(control_color, :backspace),
     symbols_key.with_label(control_color, "123", 16),
     emoji_key.with_icon(control_color, :emoji),
-    comma_key.with_label(key_color, ",", 22),
+    comma_key.with_label(key_color, ",", letter_size),
     space_key.blank(key_color),
-    stop_key.with_label(key_color, ".", 22),
+    stop_key.with_label(key_color, ".", letter_size),
     return_key.with_icon(control_color, :enter),
   ]
   """
-    <rect y="{top}" width="390" height="{844 - top}" fill="#2b2b2d"/>
+    <rect y="{top}" width="{screen_width}" height="{screen_height - top}" fill="#2b2b2d"/>
     <path d="M110 {top + 12}v24M280 {top + 12}v24" stroke="{control_color}"/>
     {letters}
     {Html.join(controls)}
@@ -116,7 +121,7 @@ pub fn touch(layout: Layout, thumb: Touch) -> Html {
     :backspace => backspace_key(layout).with_icon(pressed_color, :backspace)
 
     // The keys fade while the space bar is used as a trackpad.
-    :slide => "<rect y='{keys_top}' width='390' height='210' fill='#2b2b2d' opacity='.7'/>{space_key.blank(pressed_color)}"
+    :slide => "<rect y='{keys_top}' width='{screen_width}' height='210' fill='#2b2b2d' opacity='.7'/>{space_key.blank(pressed_color)}"
   }
 }
 
@@ -137,7 +142,13 @@ fn home_of(layout: Layout, glyph: Str) -> Cap {
 
 fn pop_up(key: Cap, glyph: Str) -> Html {
   width = key.width + 16
-  balloon = Cap { x: (key.x - 8).clamp(1, 389 - width), y: key.y - 46, width, height: 52 }
+  balloon = Cap {
+    x: (key.x - 8).clamp(1, screen_width - 1 - width),
+    y: key.y - 46,
+    width,
+    height: 52,
+  }
+
   "{key.blank(pressed_color)}{balloon.with_label(pressed_color, glyph, 34)}"
 }
 
@@ -149,6 +160,6 @@ pub fn suggestion(word: Str, is_forced: Bool) -> Html {
 
   // A word of broad letters is squeezed into the slot.
   units = typeset.total_width(typeset.measure(glyphs_of(label)))
-  length = F64(min(units * 17, (slot.width - 12) * 1000)) / 1000.0
-  "{slot.blank(color)}<text x='{slot.x + slot.width / 2}' y='{slot.y + 22}' textLength='{length}' lengthAdjust='spacingAndGlyphs' text-anchor='middle'>{label}</text>"
+  length = F64(min(units * font_size, (slot.width - 12) * 1000)) / 1000.0
+  "{slot.blank(color)}<text x='{slot.x + slot.width / 2}' y='{slot.y + suggestion_baseline}' textLength='{length}' lengthAdjust='spacingAndGlyphs' text-anchor='middle'>{label}</text>"
 }

@@ -1,6 +1,8 @@
-// Draws the film as an SVG, which CSS animates. Lengths are in pixels.
+// Draws the film as an SVG, which CSS animates. Lengths are in pixels. test/probe.js finds some
+// of the parts by their attributes, such as the caret by its width.
 import markup
 import unicode
+import ./display { font_size, screen_height, screen_middle, screen_width }
 import ./field { glyphs_of }
 import ./frames { Rate }
 import ./keypad
@@ -17,14 +19,23 @@ const pulse_style: Html = embed "pulse.html"
 // wait for it. Without it, a large film would skip its opening.
 const play_style: Html = embed "play.html"
 
-const screen_width = 390
+// These repeat the animations in style.html and pulse.html, and a test sees that they agree. The
+// styles go into the SVG as they're written, so they have no comments of their own.
+const blink_micros = 1_000_000
+const blink_lit_micros = 550_000  // A blink begins with the caret lit for this long.
+const pulse_micros = 1_200_000
+const settle_distance = 20  // The conversation slides up from so far below its place.
+
+const pulse_lag_micros = 180_000  // from one dot to the next
+
 const header_bottom = 124
-const font_size = 17
 const line_height = 22
 const padding = 8  // above and below the text, in the field and in a bubble
 const field_text_left = 30
 const bubble_width = 14_700  // the room for text, in typeset's units
 const margin = 18            // between a bubble and its side of the screen
+const gap_above_field = 22   // up to the last bubble
+const send_button_radius = 17
 
 const dots_width = 62
 const dots_height = line_height + 2 * padding  // that of a message with one line
@@ -52,13 +63,13 @@ pub fn draw(scene: Scene, film: Film) -> Text {
   has_dots = film.spans.any(span => span.sprite is :conversation(_, _, some(_)))
   styles: Html = if has_dots { "{style}{pulse_style}" } else { style }
   svg: Html = """
-    <svg xmlns="http://www.w3.org/2000/svg" viewBox="0 0 390 844" font-size="{font_size}" fill="#fff" xml:space="preserve">
+    <svg xmlns="http://www.w3.org/2000/svg" viewBox="0 0 {screen_width} {screen_height}" font-size="{font_size}" fill="#fff" xml:space="preserve">
     <title>{scene.contact}</title>
     {styles}<defs>
-    <clipPath id="screen"><rect width="390" height="844"/></clipPath>
+    <clipPath id="screen"><rect width="{screen_width}" height="{screen_height}"/></clipPath>
     {shapes}</defs>
     <g class="phone" clip-path="url(#screen)">
-    <rect width="390" height="844" fill="#000"/>
+    <rect width="{screen_width}" height="{screen_height}" fill="#000"/>
     {keypad.draw(scene.layout)}
     {sprites}{header(scene)}
     </g>
@@ -97,7 +108,7 @@ fn draw_span(span: Span, bubbles: [Bubble], scene: Scene) -> Html {
     :conversation(count, rows, dots) => conversation(span, bubbles[..count], rows, dots, scene.rate)
     :input(rows, is_empty) => input(rows, is_empty)
     :highlight(row, x, width) => {
-      "<rect x='{field_x(x)}' y='{row_top(row)}' width='{pixels(width)}' height='22' rx='3' fill='#0a84ff' opacity='.55'/>"
+      "<rect x='{field_x(x)}' y='{row_top(row)}' width='{pixels(width)}' height='{line_height}' rx='3' fill='#0a84ff' opacity='.55'/>"
     }
     :line(row, x, width, text, direction) =>
       text_line(field_x(x), row_top(row), text, width, direction)
@@ -116,16 +127,16 @@ fn text_line(left: F64, top: Int, text: Str, width: Int, direction: Direction) -
   "<text x='{left}' y='{top + font_size}' direction='{direction.svg_name}' text-anchor='{direction.left_side}' textLength='{pixels(width)}' lengthAdjust='spacingAndGlyphs'>{text}</text>"
 }
 
-// The caret is steady while the typist is busy, and blinks in the pauses.
+// The caret is steady while the typist is busy, and blinks in the pauses. One that moves on before
+// it would first go out needs no animation.
 fn caret(span: Span, row: Int, x: Int, rate: Rate) -> Html {
-  bar: Html =
-    "<rect x='{field_x(x)}' y='{row_top(row)}' width='2' height='22' rx='1' fill='#0a84ff'/>"
+  bar: Html = "<rect x='{field_x(x)}' y='{row_top(row)}' width='2' height='{line_height}' rx='1' fill='#0a84ff'/>"
   start = rate.change_micros(span.from)
   until =
     span.until else return "<g class='blink' style='--at:{ms(start)}ms;--times:infinite'>{bar}</g>"
   length = rate.change_micros(until) - start
-  if length < 550_000 { return bar }
-  "<g class='blink' style='--at:{ms(start)}ms;--times:{length.ceil_div(1_000_000)}'>{bar}</g>"
+  if length < blink_lit_micros { return bar }
+  "<g class='blink' style='--at:{ms(start)}ms;--times:{length.ceil_div(blink_micros)}'>{bar}</g>"
 }
 
 fn field_outline(rows: Int) -> Outline {
@@ -157,7 +168,7 @@ fn input(rows: Int, is_empty: Bool) -> Html {
 
   button = if is_empty { "#3a3a3c" } else { "#0a84ff" }
   """
-    <rect x="{left}" y="{top}" width="{width}" height="{height}" rx="19" fill="#101012" stroke="#3a3a3c"/>{hint}<g transform="translate(360 {row_top(0) + 11})"><circle r="17" fill="{button}"/><path d="M0 8V-8M-7-1 0-8 7-1" fill="none" stroke="#fff" stroke-width="2.5" stroke-linecap="round" stroke-linejoin="round"/></g>
+    <rect x="{left}" y="{top}" width="{width}" height="{height}" rx="19" fill="#101012" stroke="#3a3a3c"/>{hint}<g transform="translate(360 {row_top(0) + line_height / 2})"><circle r="{send_button_radius}" fill="{button}"/><path d="M0 8V-8M-7-1 0-8 7-1" fill="none" stroke="#fff" stroke-width="2.5" stroke-linecap="round" stroke-linejoin="round"/></g>
     """
 }
 
@@ -246,9 +257,9 @@ fn backdrop(outline: Outline, is_sent: Bool) -> Html {
 fn dots_bubble(span: Span, top: Int, since: Int, rate: Rate) -> Html {
   start = rate.change_micros(since)
   until = span.until else panic("a message replaces the dots")
-  times = (rate.change_micros(until) - start).ceil_div(1_200_000)
+  times = (rate.change_micros(until) - start).ceil_div(pulse_micros)
   circles = List.filled_by(3, at => {
-    circle: Html = "<circle class='pulse' cx='{margin + dots_width / 2 + 13 * (at - 1)}' cy='{dots_height / 2}' r='4.5' fill='#aeaeb2' opacity='.4' style='--at:{ms(start + at * 180_000)}ms;--times:{times}'/>"
+    circle: Html = "<circle class='pulse' cx='{margin + dots_width / 2 + 13 * (at - 1)}' cy='{dots_height / 2}' r='4.5' fill='#aeaeb2' opacity='.4' style='--at:{ms(start + at * pulse_lag_micros)}ms;--times:{times}'/>"
     circle
   })
 
@@ -258,12 +269,14 @@ fn dots_bubble(span: Span, top: Int, since: Int, rate: Rate) -> Html {
 
 // Places the column so that its last bubble, or that of the dots, is just above the field.
 fn conversation(span: Span, bubbles: [Bubble], rows: Int, dots: Int?, rate: Rate) -> Html {
-  floor = field_outline(rows).top - 22
+  floor = field_outline(rows).top - gap_above_field
   room = if dots is none { 0 } else { gap_below(bubbles.last(), false) + dots_height }
   shift = floor - room - (bubbles.last()?.bottom else 0)
+
+  // A bubble that ends just under the header is still seen while the conversation settles.
   var in_view = List<Html>()
   for at in bubbles.partition_point(
-    bubble => bubble.bottom + shift <= header_bottom - 20
+    bubble => bubble.bottom + shift <= header_bottom - settle_distance
   )..bubbles.size {
     in_view.push("<use href='#m{at}' y='{shift}'/>")
   }
@@ -282,15 +295,15 @@ fn header(scene: Scene) -> Html {
   initial = unicode.upper(unicode.first_graphemes(scene.contact, 1))
   direction = typeset.direction_of(glyphs_of(scene.contact))
   """
-    <rect width="390" height="{header_bottom}" fill="#161618"/>
-    <path d="M0 {header_bottom}H390" stroke="#2c2c2e"/>
+    <rect width="{screen_width}" height="{header_bottom}" fill="#161618"/>
+    <path d="M0 {header_bottom}H{screen_width}" stroke="#2c2c2e"/>
     <text x="34" y="31" font-size="16" font-weight="bold">{unicode.truncate(scene.clock, 12)}</text>
     <path d="M298 31v-4M303 31v-6M308 31v-9M313 31v-12" stroke="#fff" stroke-width="3"/>
     <rect x="331" y="19" width="25" height="12" rx="3.5" fill="none" stroke="#8e8e93"/>
     <rect x="333" y="21" width="13" height="8" rx="2"/>
     <path d="M32 66 21 77 32 88" fill="none" stroke="#0a84ff" stroke-width="3" stroke-linecap="round" stroke-linejoin="round"/>
-    <circle cx="195" cy="70" r="24" fill="#7c808c"/>
-    <text x="195" y="78" font-size="23" text-anchor="middle">{initial}</text>
-    <text x="195" y="113" font-size="13" direction="{direction.svg_name}" text-anchor="middle">{unicode.truncate(scene.contact, 28)}</text>
+    <circle cx="{screen_middle}" cy="70" r="24" fill="#7c808c"/>
+    <text x="{screen_middle}" y="78" font-size="23" text-anchor="middle">{initial}</text>
+    <text x="{screen_middle}" y="113" font-size="13" direction="{direction.svg_name}" text-anchor="middle">{unicode.truncate(scene.contact, 28)}</text>
     """
 }

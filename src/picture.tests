@@ -85,3 +85,11 @@ test "the dots keep pulsing in time while the field grows" {
   // That's enough pulses of 1.2 seconds to last for 118.
   expect bubbles.last()?.count("--times:99'") == 3
 }
+
+test "the blinks, pulses and slides are reckoned as the styles animate them" {
+  (sheet, pulse) = (style.xml(), pulse_style.xml())
+  expect sheet.contains("animation: blink {ms(blink_micros) / 1000.0}s ")
+  expect sheet.contains("blink \{ {F64(100 * blink_lit_micros) / F64(blink_micros)}%, to ")
+  expect sheet.contains("translateY({settle_distance}px)")
+  expect pulse.contains("animation: pulse {ms(pulse_micros)}ms ")
+}

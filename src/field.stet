@@ -12,10 +12,15 @@ pub fn glyphs_of(text: Str) -> List<Glyph> {
 
 // Whether a glyph can be part of a word. Chinese and Japanese have no spaces, so each of their
 // characters is taken to be a word by itself.
+//
+// This finds the words that are revised and autocorrected, where typeset.is_written_with_spaces
+// finds those that a line keeps whole. They differ on scripts such as Thai, which have no spaces
+// between words but are spelled in letters. One letter is no word to retype or swap, so here the
+// whole phrase counts as one.
 pub fn is_wordlike(glyph: Str) -> Bool {
   (char, _) = glyph.bytes.decode_char(0) else return false
-  is_spaced = unicode.char_width(char) < 2 or unicode.script(char) is :hangul
-  is_spaced and (unicode.is_letter(char) or char is '0'..='9' or is_apostrophe(glyph))
+  is_spelled = unicode.char_width(char) < 2 or unicode.script(char) is :hangul
+  is_spelled and (unicode.is_letter(char) or char is '0'..='9' or is_apostrophe(glyph))
 }
 
 // At either end of a word, this is taken to be a quotation mark.

@@ -163,6 +163,9 @@ fn is_breaking_space(char: Char) -> Bool {
   char.is_space() and char is not '\u{a0}' | '\u{2007}' | '\u{202f}'
 }
 
+// This is only for breaking lines, and differs from field.is_wordlike on purpose. That takes a
+// whole Thai phrase for one word, as it can't tell where the words end. But a phrase may be most of
+// a line or more, so here it's allowed to break.
 fn is_written_with_spaces(char: Char) -> Bool {
   match unicode.script(char) {
     :common | :inherited | :unknown => false  // emoji, marks and punctuation

@@ -118,8 +118,9 @@ replayed from their logs.
 
 Only tested:
 - The top speeds are those given above.
-- A cue isn't refused if there's time to backspace to the first change and retype, or to delete the
-  draft and type the next afresh.
+- With the cursor at the end of the field, a cue for one revision isn't refused if there's time to
+  backspace to the first change and retype, or to delete the draft and type the next afresh. With the
+  cursor in the middle of the field it can be, by a few frames.
 - The first edit after a `start` is a keystroke, and never an autocorrection.
 - Spare time goes where it's said to above.
 - Changing a cue or a hold leaves the log alone before the cue above it.

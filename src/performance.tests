@@ -81,6 +81,8 @@ test "the earliest frame for typing, deleting and typing again is what README.md
   expect earliest_frame(script) == drafting + halves(4, sending, fps.thousandths) - 1
 }
 
+// This and the next two tests revise once, with the cursor at the end of the field. From the middle
+// a cue can be refused by a few frames, as README.md says.
 test "a cue isn't refused if there's time to delete the draft and type the next afresh" (
   first: List<Piece>,
   second: List<Piece>,
